@@ -1,0 +1,18 @@
+# Notes
+
+## Open questions about the spec
+- **How long is a season?** I chose calendar quarters in UTC, so that every venue changes season at the same moment.
+- **When was a play played?** The spec's datagram has no time, but a late resend can't be put in its season without one. So the cabinet sends the time at which the game ended.
+- **Does a season ever close?** Not here. A play is taken however late it comes, so a cabinet whose clock has fallen back to 1970 enters its plays in 1970.
+- **Do continued games compete with each other?** Only if they bought the same number of continues.
+- **What's a milestone?** I took it to be a rank, such as the top 10, and not a round score.
+- **Who may send a score?** The spec doesn't say, and a UDP sender is easy to forge. So each venue has a key, and signs its plays.
+
+## Rules that must always hold
+1. My rank is exactly one more than the number of higher scores on that board.
+2. I never compete with a game that had another difficulty, or another number of bought continues.
+3. However often my play is sent, it's entered once.
+4. My play counts in the season when I played it, however late it arrives.
+5. Once I've been shown my standing, my score is never lost or changed.
+6. The points that I'm told I need are enough, and one fewer wouldn't be.
+7. Nobody can enter a score for my venue without its key, or use the server to flood someone else.
