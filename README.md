@@ -1,0 +1,39 @@
+# Arcade Score Standing
+A UDP server that answers a finished game with its local and worldwide rank, the nearest rivals and the points needed to pass them.
+
+## The protocol
+A cabinet sends one datagram for a play, and sends it again until it gets an answer. Numbers are unsigned and big-endian, and times are seconds since 1970.
+
+### Request: exactly 448 bytes
+| Bytes | Field |
+|-:|-|
+| 5 | `PLAY`, and the version, 1 |
+| 4 | venue, from 1 |
+| 4 | cabinet, within the venue |
+| 8 | play number, which the cabinet never uses twice |
+| 8 | when the game ended |
+| 4 | game |
+| 4 | difficulty settings, packed however that game likes |
+| 2 | continues bought |
+| 8 | score, of up to 18 digits |
+| 3 | initials, in printable ASCII, padded with spaces |
+| 398 | zeros, so that no reply is larger than its request |
+
+Anything else gets no reply.
+
+### Reply
+| Bytes | Field |
+|-:|-|
+| 5 | `RANK`, and the version, 1 |
+| 16 | venue, cabinet and play number, as they were sent |
+| 8 | the server's time |
+| 1 | status |
+
+| Status | Meaning | What the cabinet does |
+|-:|-|-|
+| 0 | The play is entered | Shows the standing |
+| 1 | It was entered already | Shows the standing |
+| 2 | Another play has that number | Sends it under an unused number |
+| 3 | Its time is over 5 minutes ahead of the server's | Corrects its clock and the play's time |
+| 4 | Its score, initials or time is out of range | Gives up |
+| 5 | Try later. It may or may not have been entered | Sends it again |

@@ -1,0 +1,62 @@
+// A cabinet for scenes. It follows README.md's layouts, and shares no code with the server.
+import cursor
+import server/scenarios { udp_connect_to, write_bytes }
+
+pub const scene_start = 1_803_891_600  // 2027-03-01 09:00 UTC
+
+pub data Game {
+  number: u64,
+  score: u64 = 1_000,
+  initials: Text = "ANN",
+  venue: u32 = 1,
+  cabinet: u32 = 1,
+  played_at: u64 = scene_start,
+  game: u32 = 7,
+  difficulty: u32 = 2,
+  continues: u16 = 0,
+}
+
+// These are in the order of their codes.
+pub type Status = entered | resent | number_taken | in_the_future | invalid | try_later
+
+pub data Reply { server_time: u64, status: Status }
+
+pub fn Game.datagram(self) -> List<u8> {
+  var out = concat(["PLAY\x01", @id_bytes()])
+  out.put_be64(@played_at)
+  out.put_be32(@game)
+  out.put_be32(@difficulty)
+  out.put_be16(@continues)
+  out.put_be64(@score)
+  out.extend(@initials)
+  out.grow_to(448, 0)
+  out
+}
+
+fn Game.id_bytes(self) -> List<u8> {
+  concat([@venue.be_bytes(), @cabinet.be_bytes(), @number.be_bytes()])
+}
+
+fn Game.read_reply(self, bytes: [u8]) -> Reply {
+  var fields = cursor.new(bytes)
+  expect fields.bytes(5) == "RANK\x01" and fields.bytes(16) == @id_bytes()
+  reply = Reply { server_time: fields.be64(), status: Status.all[fields.u8()] }
+  expect fields.is_at_end()
+  reply
+}
+
+// Returns the reply, which is empty if there wasn't one.
+pub fn send_bytes(bytes: [u8], sender: Str = "cabinet") -> List<u8> {
+  udp_connect_to(sender, 8090)
+  write_bytes(sender, bytes, 10s).bytes()
+}
+
+pub fn try_send(game: Game, sender: Str = "cabinet") -> Reply? {
+  bytes = send_bytes(game.datagram(), sender)
+  if bytes.is_empty() { return none }
+  game.read_reply(bytes) catch _ { panic("the reply is cut short") }
+}
+
+pub fn send(game: Game, sender: Str = "cabinet") -> Reply {
+  try_send(game, sender) else panic("there was no reply")
+}

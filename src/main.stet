@@ -1,0 +1,43 @@
+// standing --listen HOST:PORT [--data FOLDER]
+//
+// A UDP server that tells an arcade cabinet where a finished game stands.
+import cli
+import io
+import net
+import serving
+import system
+import tasks
+import server/saved_state
+import ./server
+import ./state { database }
+
+data Options is cli.Cli {
+  listen: net.Address,  // where cabinets send their plays
+  data: cli.File?,      // the folder that holds the plays (data by default)
+}
+
+fn serve_until_stopped(address: net.Address) -> u8 {
+  _serving = serving.begin()
+  socket = net.listen_udp(address.host, address.port)
+  port = LocalPort.of_socket(socket) else panic("an open UDP socket has a port")
+  Console.line("listening on {address.line_with_port(port)}")
+  was_told_to_stop = tasks.cancel_when(
+    () => {
+      server.serve(socket)
+      tasks.is_canceled()
+    },
+    () => { _ = Signal.wait_for_term() },
+  )
+  if was_told_to_stop { 0 } else { io.report(1, "standing: the socket failed") }
+}
+
+// The exit code is 2 for a bad setting, 3 if the data is in use, 4 if it's damaged, and 1 for any
+// other failure.
+fn main() -> u8 {
+  system.private_file_modes()
+  options = cli.read<Options>("standing")
+  data: Path = options.data?.path() else "data"
+  with saved_state.Store = database.open_in(data, saved_state.Options {}) {
+    database.upkeep().run(() => serve_until_stopped(options.listen))
+  }
+}

@@ -1,0 +1,78 @@
+// These tests run the real main on a simulated network, disk and clock.
+import server/scenarios { move_clock, stored_rows }
+import ./cabinet { Game, scene_start, send, send_bytes }
+
+with scenarios
+
+fn with_server(scene: fn()) {
+  scenarios.run(main, settings: ["--listen", "127.0.0.1:8090"], scene)
+}
+
+test "a resent play is entered once" {
+  with_server(() => {
+    expect send(Game { number: 1 }).status == :entered
+    expect send(Game { number: 1 }).status == :resent
+    expect send(Game { number: 1, played_at: scene_start - 60 }).status == :resent
+    expect stored_rows("plays").size == 1
+  })
+}
+
+test "each cabinet has its own play numbers, and can't use one twice" {
+  with_server(() => {
+    game = Game { number: u64.max_value() }
+    expect send(game).status == :entered
+    expect send(Game { ..game, cabinet: 2 }).status == :entered
+    expect send(Game { ..game, venue: 2 }).status == :entered
+    for other in [
+      Game { ..game, score: 5 },
+      Game { ..game, initials: "BOB" },
+      Game { ..game, continues: 1 },
+    ] {
+      expect send(other).status == :number_taken
+    }
+
+    expect stored_rows("plays").size == 3
+  })
+}
+
+test "a play from the future is refused with the server's time" {
+  with_server(() => {
+    reply = send(Game { number: 1, played_at: scene_start + 360 })
+    expect reply.status == :in_the_future and scene_start <= reply.server_time < scene_start + 60
+    expect send(Game { number: 1, played_at: 253_402_300_799 }).status == :in_the_future
+    expect send(Game { number: 1, played_at: scene_start + 300 }).status == :entered
+
+    move_clock(-24h)
+    expect send(Game { number: 1, played_at: scene_start + 300 }).status == :resent
+  })
+}
+
+test "a play with a field out of range is refused" {
+  with_server(() => {
+    for game in [
+      Game { number: 1, score: 1_000_000_000_000_000_000 },
+      Game { number: 1, score: u64.max_value() },
+      Game { number: 1, played_at: 253_402_300_800 },
+      Game { number: 1, played_at: u64.max_value() },
+      Game { number: 1, initials: "A\nB" },
+      Game { number: 1, initials: "AB" },
+      Game { number: 1, initials: "Aé" },
+    ] {
+      expect send(game).status == :invalid
+    }
+
+    expect stored_rows("plays").is_empty()
+  })
+}
+
+test "a datagram that isn't a request gets no reply" {
+  with_server(() => {
+    request = Game { number: 1 }.datagram()
+    expect send_bytes(request[..request.size - 1]).is_empty()
+    expect send_bytes(request + [0]).is_empty()
+    expect send_bytes(concat(["RANK", request[4..]])).is_empty()
+    expect send_bytes(concat(["PLAY\x02", request[5..]])).is_empty()
+    expect send_bytes(Game { number: 1, venue: 0 }.datagram()).is_empty()
+    expect send(Game { number: 1 }).status == :entered
+  })
+}

@@ -1,0 +1,71 @@
+// Receives datagrams, and answers each in a task of its own.
+import net
+import tasks
+import server/rules
+import ./play { Play, PlayId, UnixTime }
+import ./state { database, Verdict }
+import ./wire { Answer }
+
+// Past this many, datagrams wait in the socket or are dropped, and their cabinets send them again.
+const max_requests_at_once = 1_024
+
+// How long a request may wait for the disk, and so how long it can hold up a shutdown.
+const request_time_limit = 5s
+
+data Datagram { sender: net.Peer, bytes: List<u8> }
+
+// Runs until it's canceled or the socket fails.
+pub fn serve(socket: net.Socket) {
+  tasks.workers<Datagram>(
+    max_tasks: max_requests_at_once,
+    limits: tasks.request_limits,
+    () => next_datagram(socket),
+    datagram => tasks.uncanceled(request_time_limit, () => handle(socket, datagram)),
+  )
+}
+
+fn next_datagram(socket: net.Socket) -> tasks.Next<Datagram> {
+  var bytes = List<u8>()
+  match Udp.receive(socket, edit bytes, wire.request_size) {
+    :ok(_, sender) => :ok(Datagram { sender, bytes })
+    :refused | :timed_out => :not_yet
+    :closed | :canceled | :malformed => :done
+  }
+}
+
+fn handle(socket: net.Socket, datagram: Datagram) {
+  request = wire.decode_request(datagram.bytes) else return
+  answer: Answer = if request.play is some(play) {
+    answer_play(request.id, play)
+  } else {
+    :refused(:invalid)
+  }
+
+  now = UnixTime.of(Clock.now().seconds()) else panic("the clock is between 1970 and 9999")
+
+  // A reply that can't be sent is like one that's lost: the cabinet asks again.
+  _ = Udp.reply(socket, datagram.sender, wire.encode_reply(request.id, now, answer))
+}
+
+fn answer_play(id: PlayId, play: Play) -> Answer {
+  verdict = save_if_new(id, play) else return :refused(:try_later)
+  match verdict {
+    :new => :entered
+    :resent => :resent
+    :number_taken => :refused(:number_taken)
+    :in_the_future => :refused(:in_the_future)
+  }
+}
+
+// Returns none if the play may not have been saved.
+fn save_if_new(id: PlayId, play: Play) -> Verdict? {
+  // Only a new play needs the disk, so a resent one is answered even when that's full.
+  verdict = database.state().judge(id, play, Clock.now())
+  if verdict is not :new { return verdict }
+
+  // This judges the play again, since another copy of it may get there first.
+  database.change(rules.no_caller(), (state, tx) => state.enter(id, play, tx.now)) catch e {
+    Log.line("can't save a play: {e}")
+    return none
+  }
+}

@@ -1,0 +1,63 @@
+// The datagrams. README.md has their layouts.
+import cursor
+import ./play { Initials, Play, PlayId, Rules, Score, UnixTime, Venue }
+
+const request_magic = "PLAY"
+const reply_magic = "RANK"
+const version: u8 = 1
+
+// A request is padded to be larger than any reply, so that the server is no use for flooding a
+// forged address.
+pub const request_size = 448
+
+// `play` is none if one of its fields is out of range.
+pub data Request { id: PlayId, play: Play? }
+
+pub table Refusal | code: u8 {
+  number_taken    | 2
+  in_the_future   | 3
+  invalid         | 4
+  try_later       | 5
+}
+
+pub type Answer = entered | resent | refused(Refusal)
+
+// Returns none if these bytes aren't a request at all.
+pub fn decode_request(bytes: [u8]) -> Request? {
+  claim if result is not none { bytes.size == request_size }
+
+  if bytes.size != request_size { return none }
+  var fields = cursor.new(bytes)
+  read_request(edit fields) catch _ { panic("a request has room for every field") }
+}
+
+fn read_request(edit fields: cursor.Cursor) -> Request? {
+  if fields.bytes(4) != request_magic or fields.u8() != version { return none }
+  venue = try Venue.of(fields.be32())
+  id = PlayId { venue, cabinet: fields.be32(), number: fields.be64() }
+  Request { id, play: read_play(edit fields) }
+}
+
+fn read_play(edit fields: cursor.Cursor) -> Play? {
+  played_at = try UnixTime.of(fields.be64())
+  rules = Rules { game: fields.be32(), difficulty: fields.be32(), continues: fields.be16() }
+  score = try Score.of(fields.be64())
+  initials = try Initials.of(try fields.bytes(3).utf8())
+  Play { rules, score, initials, played_at }
+}
+
+pub fn encode_reply(id: PlayId, now: UnixTime, answer: Answer) -> List<u8> {
+  var out = copy reply_magic.bytes
+  out.push(version)
+  out.put_be32(id.venue)
+  out.put_be32(id.cabinet)
+  out.put_be64(id.number)
+  out.put_be64(u64(now))
+  match answer {
+    :entered => out.push(0)
+    :resent => out.push(1)
+    :refused(refusal) => out.push(refusal.code)
+  }
+
+  out
+}
