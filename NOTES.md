@@ -16,3 +16,8 @@
 5. Once I've been shown my standing, my score is never lost or changed.
 6. The points that I'm told I need are enough, and one fewer wouldn't be.
 7. Nobody can enter a score for my venue without its key, or use the server to flood someone else.
+
+## Other rules
+- A play is a resend if it has the venue, cabinet, number, rules, score and initials of one that's saved. Its time may differ, and the first that arrived decides the season.
+- A resend gets the play's standing as it is now, which may be lower than in the first reply.
+- Every play is ranked, so one player may hold several places on a board.

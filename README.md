@@ -1,6 +1,8 @@
 # Arcade Score Standing
 A UDP server that answers a finished game with its local and worldwide rank, the nearest rivals and the points needed to pass them.
 
+A play goes on two boards, its venue's and the world's. There's a pair for each season (a quarter of the year, in UTC), game, difficulty and number of continues. A rank is one more than the number of higher scores on the board, so equal scores share one.
+
 ## The protocol
 A cabinet sends one datagram for a play, and sends it again until it gets an answer. Numbers are unsigned and big-endian, and times are seconds since 1970.
 
@@ -28,6 +30,8 @@ Anything else gets no reply.
 | 16 | venue, cabinet and play number, as they were sent |
 | 8 | the server's time |
 | 1 | status |
+| 3 | with status 0 or 1: the season's year (2) and quarter (1) |
+| varies | with status 0 or 1: the standing at the venue, and then the worldwide one |
 
 | Status | Meaning | What the cabinet does |
 |-:|-|-|
@@ -37,3 +41,9 @@ Anything else gets no reply.
 | 3 | Its time is over 5 minutes ahead of the server's | Corrects its clock and the play's time |
 | 4 | Its score, initials or time is out of range | Gives up |
 | 5 | Try later. It may or may not have been entered | Sends it again |
+
+### Standing
+| Bytes | Field |
+|-:|-|
+| 8 | rank |
+| 8 | plays on the board, counting this one |

@@ -19,7 +19,15 @@ pub data Game {
 // These are in the order of their codes.
 pub type Status = entered | resent | number_taken | in_the_future | invalid | try_later
 
-pub data Reply { server_time: u64, status: Status }
+pub data Standing { rank: u64, board_size: u64 }
+pub data Standings { season: Text, local: Standing, world: Standing }
+pub data Reply { server_time: u64, status: Status, standings: Standings? }
+
+// Such as "2027-Q1, 1 of 2 here, 3 of 9 worldwide".
+pub fn Reply.ranks(self) -> Text {
+  Standings { season, local, world } = @standings else return @status.name
+  "{season}, {local.rank} of {local.board_size} here, {world.rank} of {world.board_size} worldwide"
+}
 
 pub fn Game.datagram(self) -> List<u8> {
   var out = concat(["PLAY\x01", @id_bytes()])
@@ -40,9 +48,20 @@ fn Game.id_bytes(self) -> List<u8> {
 fn Game.read_reply(self, bytes: [u8]) -> Reply {
   var fields = cursor.new(bytes)
   expect fields.bytes(5) == "RANK\x01" and fields.bytes(16) == @id_bytes()
-  reply = Reply { server_time: fields.be64(), status: Status.all[fields.u8()] }
+  server_time = fields.be64()
+  status = Status.all[fields.u8()]
+  standings = if status is :entered | :resent { some(read_standings(edit fields)) } else { none }
   expect fields.is_at_end()
-  reply
+  Reply { server_time, status, standings }
+}
+
+fn read_standings(edit fields: cursor.Cursor) -> Standings {
+  season = "{fields.be16()}-Q{fields.u8()}"
+  Standings { season, local: read_standing(edit fields), world: read_standing(edit fields) }
+}
+
+fn read_standing(edit fields: cursor.Cursor) -> Standing {
+  Standing { rank: fields.be64(), board_size: fields.be64() }
 }
 
 // Returns the reply, which is empty if there wasn't one.

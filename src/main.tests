@@ -8,6 +8,48 @@ fn with_server(scene: fn()) {
   scenarios.run(main, settings: ["--listen", "127.0.0.1:8090"], scene)
 }
 
+test "a play is ranked at its venue and worldwide, and equal scores share a rank" {
+  with_server(() => {
+    expect send(Game { number: 1, score: 500 }).ranks() == "2027-Q1, 1 of 1 here, 1 of 1 worldwide"
+    expect send(Game { number: 2, score: 900, venue: 2 }).ranks()
+      == "2027-Q1, 1 of 1 here, 1 of 2 worldwide"
+    expect send(Game { number: 3, score: 500 }).ranks() == "2027-Q1, 1 of 2 here, 2 of 3 worldwide"
+    expect send(Game { number: 4, score: 499 }).ranks() == "2027-Q1, 3 of 3 here, 4 of 4 worldwide"
+
+    // A resent play is told where it stands now.
+    expect send(Game { number: 1, score: 500 }).ranks() == "2027-Q1, 1 of 3 here, 2 of 4 worldwide"
+  })
+}
+
+test "another game, another difficulty and bought continues each have their own boards" {
+  with_server(() => {
+    for game in [
+      Game { number: 1, score: 9_000, game: 8 },
+      Game { number: 2, score: 8_000, difficulty: 1 },
+      Game { number: 3, score: 7_000, continues: 2 },
+      Game { number: 4, score: 6_000, continues: 1 },
+      Game { number: 5, score: 5_000 },
+    ] {
+      expect send(game).ranks() == "2027-Q1, 1 of 1 here, 1 of 1 worldwide"
+    }
+  })
+}
+
+test "a play counts in the season when it was played, however late it's sent" {
+  with_server(() => {
+    april: u64 = 1_806_537_600
+    expect send(Game { number: 1 }).ranks() == "2027-Q1, 1 of 1 here, 1 of 1 worldwide"
+
+    move_clock(24h * 45)
+    expect send(Game { number: 2, score: 5, played_at: april - 1 }).ranks()
+      == "2027-Q1, 2 of 2 here, 2 of 2 worldwide"
+    expect send(Game { number: 1, played_at: april }).ranks()
+      == "2027-Q1, 1 of 2 here, 1 of 2 worldwide"
+    expect send(Game { number: 3, score: 1, played_at: april }).ranks()
+      == "2027-Q2, 1 of 1 here, 1 of 1 worldwide"
+  })
+}
+
 test "a resent play is entered once" {
   with_server(() => {
     expect send(Game { number: 1 }).status == :entered

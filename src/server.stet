@@ -3,6 +3,7 @@ import net
 import tasks
 import server/rules
 import ./play { Play, PlayId, UnixTime }
+import ./standing { standings_of }
 import ./state { database, Verdict }
 import ./wire { Answer }
 
@@ -50,8 +51,8 @@ fn handle(socket: net.Socket, datagram: Datagram) {
 fn answer_play(id: PlayId, play: Play) -> Answer {
   verdict = save_if_new(id, play) else return :refused(:try_later)
   match verdict {
-    :new => :entered
-    :resent => :resent
+    :new => :entered(standings_of(database.state(), id))
+    :resent => :resent(standings_of(database.state(), id))
     :number_taken => :refused(:number_taken)
     :in_the_future => :refused(:in_the_future)
   }

@@ -1,9 +1,24 @@
-// The saved plays, and the one way to add to them.
+// The saved plays, the one way to add to them, and the boards that they make up.
 import server/saved_state
 import server/store
-import ./play { Play, PlayId }
+import ./board { Board, local_board, world_board }
+import ./play { Play, PlayId, Score, UnixTime }
 
-pub type State { pub readonly plays: store.Table<PlayId, Play> = store.Table() }
+// The store keeps an index as a counted search tree, so it counts a range without visiting it. A
+// board is one such range, with the highest score first, and then the earliest to set it.
+pub data PlayIndexes { places: store.Index<(Board, Int, UnixTime)> }
+
+pub PlayIndexes is store.Indexes<PlayId, Play> {
+  fn add_keys(edit self, id: PlayId, play: Play) {
+    @places.add((local_board(id, play), -play.score, play.played_at))
+    @places.add((world_board(play), -play.score, play.played_at))
+  }
+}
+
+pub type State {
+  pub readonly plays: store.Table<PlayId, Play, store.InMemory, PlayIndexes> = store.Table(),
+}
+
 pub State is store.Tables
 
 pub fn State.new() -> State { State {} }
@@ -17,6 +32,8 @@ pub State is saved_state.Stored {
     proved require kept_plays
   }
 }
+
+// ## Entering a play
 
 // How far a cabinet's clock may run ahead of the server's.
 const max_clock_lead = 5m
@@ -59,4 +76,14 @@ pub fn State.enter(edit self, id: PlayId, play: Play, now: Moment) -> Verdict {
   verdict = @judge(id, play, now)
   if verdict is :new { @plays.insert(id, play) }
   verdict
+}
+
+// ## Reading a board
+
+pub fn State.board_size(self, board: Board) -> Size {
+  @plays.all_by(it => it.places).under(board).count()
+}
+
+pub fn State.count_above(self, board: Board, score: Score) -> Size {
+  @plays.all_by(it => it.places).under(board).before((board, -score)).count()
 }

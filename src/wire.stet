@@ -1,6 +1,7 @@
 // The datagrams. README.md has their layouts.
 import cursor
 import ./play { Initials, Play, PlayId, Rules, Score, UnixTime, Venue }
+import ./standing { Standing, Standings }
 
 const request_magic = "PLAY"
 const reply_magic = "RANK"
@@ -20,7 +21,7 @@ pub table Refusal | code: u8 {
   try_later       | 5
 }
 
-pub type Answer = entered | resent | refused(Refusal)
+pub type Answer = entered(Standings) | resent(Standings) | refused(Refusal)
 
 // Returns none if these bytes aren't a request at all.
 pub fn decode_request(bytes: [u8]) -> Request? {
@@ -54,10 +55,28 @@ pub fn encode_reply(id: PlayId, now: UnixTime, answer: Answer) -> List<u8> {
   out.put_be64(id.number)
   out.put_be64(u64(now))
   match answer {
-    :entered => out.push(0)
-    :resent => out.push(1)
+    :entered(standings) => {
+      out.push(0)
+      put_standings(edit out, standings)
+    }
+    :resent(standings) => {
+      out.push(1)
+      put_standings(edit out, standings)
+    }
     :refused(refusal) => out.push(refusal.code)
   }
 
   out
+}
+
+fn put_standings(edit out: List<u8>, standings: Standings) {
+  out.put_be16(u16(standings.season.year))
+  out.push(u8(standings.season.quarter))
+  put_standing(edit out, standings.local)
+  put_standing(edit out, standings.world)
+}
+
+fn put_standing(edit out: List<u8>, standing: Standing) {
+  out.put_be64(u64(standing.rank))
+  out.put_be64(u64(standing.board_size))
 }

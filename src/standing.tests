@@ -1,0 +1,86 @@
+// Compares the standings with a model that keeps a plain list of plays, and scans it.
+import random
+import ./play { Play, Rules, UnixTime, max_score }
+
+// The times are either side of two changes of season.
+table When       | time: UnixTime | year: u16 | quarter: u8 {
+  start_of_2027  | 1_798_761_600  | 2027      | 1
+  end_of_march   | 1_806_537_599  | 2027      | 1
+  start_of_april | 1_806_537_600  | 2027      | 2
+  start_of_2028  | 1_830_297_600  | 2028      | 1
+}
+
+table Variant | game: u32 | difficulty: u32 | continues: u16 {
+  standard    | 1         | 1               | 0
+  other_game  | 2         | 1               | 0
+  easier      | 1         | 0               | 0
+  continued   | 1         | 1               | 1
+}
+
+data Game { id: PlayId, score: Score, when: When, variant: Variant }
+
+const long_after = Moment.from_seconds(2_000_000_000)
+
+fn Game.initials(self) -> Text { "{(@id.number % 1000).zero_pad(3)}" }
+
+fn Game.play(self) -> Play {
+  rules = Rules {
+    game: @variant.game,
+    difficulty: @variant.difficulty,
+    continues: @variant.continues,
+  }
+
+  Play { rules, score: @score, initials: @initials(), played_at: @when.time }
+}
+
+fn model_rank(board: [Game], score: Int) -> Int { 1 + board.count(game => game.score > score) }
+
+fn expect_standing(standing: Standing, board: [Game], mine: Game) {
+  expect standing.rank == model_rank(board, mine.score)
+  expect standing.board_size == board.size
+}
+
+fn expect_standings(state: State, games: [Game], mine: Game) {
+  world = games.filter(game => {
+    game.variant == mine.variant
+      and game.when.year == mine.when.year
+      and game.when.quarter == mine.when.quarter
+  })
+
+  standings = standings_of(state, mine.id)
+  expect standings.season.year == mine.when.year and standings.season.quarter == mine.when.quarter
+  expect_standing(standings.world, world, mine)
+  expect_standing(standings.local, world.filter(game => game.id.venue == mine.id.venue), mine)
+}
+
+// Checks each game as it's entered, and again at the end.
+fn expect_same_as_model(sent: [Game]) {
+  var state = State.new(), games = List<Game>()
+  for game in sent {
+    is_new = not games.any(earlier => earlier.id == game.id)
+    expect (state.enter(game.id, game.play(), long_after) is :new) == is_new
+    if is_new {
+      games.push(game)
+      expect_standings(state, games, game)
+    }
+  }
+
+  for game in games { expect_standings(state, games, game) }
+}
+
+test "standings agree with the model" (sent: List<Game>) { expect_same_as_model(sent) }
+
+test "standings agree with the model on crowded boards" {
+  var rng = random.new(1)
+
+  // The narrow ranges are full of ties, and the last is at the highest score there can be.
+  (lowest, spread) = each((0, 1), (0, 12), (0, 100_000), (0, max_score + 1), (max_score - 5, 6))
+  sent = List.filled_by(400, _ => Game {
+    id: PlayId { venue: u32(1 + rng.below(2)), cabinet: 1, number: u64(rng.below(600)) },
+    score: lowest + rng.below(spread),
+    when: When.all[rng.below(1 + rng.below(4))],
+    variant: Variant.all[rng.below(1 + rng.below(4))],
+  })
+
+  expect_same_as_model(sent)
+}
