@@ -21,3 +21,4 @@
 - A play is a resend if it has the venue, cabinet, number, rules, score and initials of one that's saved. Its time may differ, and the first that arrived decides the season.
 - A resend gets the play's standing as it is now, which may be lower than in the first reply.
 - Every play is ranked, so one player may hold several places on a board.
+- Rivals with equal scores are on the board in the order that they were played.

@@ -47,3 +47,7 @@ Anything else gets no reply.
 |-:|-|
 | 8 | rank |
 | 8 | plays on the board, counting this one |
+| 1 + 27 each | a count, and up to 3 rivals with higher scores, nearest first |
+| 1 + 27 each | a count, and up to 3 rivals with equal or lower scores, nearest first |
+
+A rival is its initials (3), score (8), rank (8) and the points needed to pass it (8). That's 1 for a tie, and 0 for a lower score.

@@ -19,7 +19,8 @@ pub data Game {
 // These are in the order of their codes.
 pub type Status = entered | resent | number_taken | in_the_future | invalid | try_later
 
-pub data Standing { rank: u64, board_size: u64 }
+pub data Rival { initials: Text, score: u64, rank: u64, points_to_pass: u64 }
+pub data Standing { rank: u64, board_size: u64, ahead: List<Rival>, behind: List<Rival> }
 pub data Standings { season: Text, local: Standing, world: Standing }
 pub data Reply { server_time: u64, status: Status, standings: Standings? }
 
@@ -61,7 +62,26 @@ fn read_standings(edit fields: cursor.Cursor) -> Standings {
 }
 
 fn read_standing(edit fields: cursor.Cursor) -> Standing {
-  Standing { rank: fields.be64(), board_size: fields.be64() }
+  Standing {
+    rank: fields.be64(),
+    board_size: fields.be64(),
+    ahead: read_rivals(edit fields),
+    behind: read_rivals(edit fields),
+  }
+}
+
+fn read_rivals(edit fields: cursor.Cursor) -> List<Rival> {
+  var rivals = List<Rival>()
+  for _ in 0..fields.u8() {
+    rivals.push(Rival {
+      initials: fields.bytes(3).utf8_lossy(),
+      score: fields.be64(),
+      rank: fields.be64(),
+      points_to_pass: fields.be64(),
+    })
+  }
+
+  rivals
 }
 
 // Returns the reply, which is empty if there wasn't one.

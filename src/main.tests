@@ -1,6 +1,6 @@
 // These tests run the real main on a simulated network, disk and clock.
 import server/scenarios { move_clock, stored_rows }
-import ./cabinet { Game, scene_start, send, send_bytes }
+import ./cabinet { Game, Rival, scene_start, send, send_bytes }
 
 with scenarios
 
@@ -18,6 +18,31 @@ test "a play is ranked at its venue and worldwide, and equal scores share a rank
 
     // A resent play is told where it stands now.
     expect send(Game { number: 1, score: 500 }).ranks() == "2027-Q1, 1 of 3 here, 2 of 4 worldwide"
+  })
+}
+
+fn describe(rivals: [Rival]) -> Text {
+  rivals.map(it => "#{it.rank} {it.initials} {it.score} +{it.points_to_pass}").join(", ")
+}
+
+test "a reply has the nearest rivals, and the points that would pass each" {
+  with_server(() => {
+    for number, (initials, score, venue) in [
+      ("TOP", 9_000, 2),
+      ("BOB", 1_500, 1),
+      ("CY ", 1_200, 2),
+      ("DEE", 1_001, 2),
+      ("TIE", 1_000, 2),
+      ("LOW", 10, 1),
+    ] {
+      _ = send(Game { number: u64(number), initials, score: u64(score), venue: u32(venue) })
+    }
+
+    standings = send(Game { number: 9, score: 1_000 }).standings else panic("it was refused")
+    expect describe(standings.local.ahead) == "#1 BOB 1500 +501"
+    expect describe(standings.local.behind) == "#3 LOW 10 +0"
+    expect describe(standings.world.ahead) == "#4 DEE 1001 +2, #3 CY  1200 +201, #2 BOB 1500 +501"
+    expect describe(standings.world.behind) == "#5 TIE 1000 +1, #7 LOW 10 +0"
   })
 }
 

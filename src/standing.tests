@@ -35,9 +35,26 @@ fn Game.play(self) -> Play {
 
 fn model_rank(board: [Game], score: Int) -> Int { 1 + board.count(game => game.score > score) }
 
+fn model_rival(board: [Game], mine: Game, rival: Game) -> Rival {
+  Rival {
+    initials: rival.initials(),
+    score: rival.score,
+    rank: model_rank(board, rival.score),
+    points_to_pass: u64(max(rival.score + 1 - mine.score, 0)),
+  }
+}
+
 fn expect_standing(standing: Standing, board: [Game], mine: Game) {
   expect standing.rank == model_rank(board, mine.score)
   expect standing.board_size == board.size
+
+  others = board
+    .filter(game => game.id != mine.id)
+    .sorted_by(game => (-game.score, game.when.time, game.id))
+  ahead = others.filter(game => game.score > mine.score).reversed()
+  behind = others.filter(game => game.score <= mine.score)
+  expect standing.ahead == ahead.first_items(3).map(game => model_rival(board, mine, game))
+  expect standing.behind == behind.first_items(3).map(game => model_rival(board, mine, game))
 }
 
 fn expect_standings(state: State, games: [Game], mine: Game) {

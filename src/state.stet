@@ -87,3 +87,19 @@ pub fn State.board_size(self, board: Board) -> Size {
 pub fn State.count_above(self, board: Board, score: Score) -> Size {
   @plays.all_by(it => it.places).under(board).before((board, -score)).count()
 }
+
+// The nearest plays with a higher score, nearest first.
+pub fn State.plays_above(self, board: Board, score: Score, limit: Size) -> List<Play> {
+  @plays
+    .all_by(it => it.places)
+    .under(board)
+    .before((board, -score))
+    .reversed()
+    .limit(limit)
+    .values()
+}
+
+// The first plays with this score or a lower one, in the board's order.
+pub fn State.plays_from(self, board: Board, score: Score, limit: Size) -> List<(PlayId, Play)> {
+  @plays.all_by(it => it.places).under(board).from((board, -score)).limit(limit).to_list()
+}

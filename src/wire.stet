@@ -1,7 +1,7 @@
 // The datagrams. README.md has their layouts.
 import cursor
 import ./play { Initials, Play, PlayId, Rules, Score, UnixTime, Venue }
-import ./standing { Standing, Standings }
+import ./standing { Rivals, Standing, Standings }
 
 const request_magic = "PLAY"
 const reply_magic = "RANK"
@@ -79,4 +79,16 @@ fn put_standings(edit out: List<u8>, standings: Standings) {
 fn put_standing(edit out: List<u8>, standing: Standing) {
   out.put_be64(u64(standing.rank))
   out.put_be64(u64(standing.board_size))
+  put_rivals(edit out, standing.ahead)
+  put_rivals(edit out, standing.behind)
+}
+
+fn put_rivals(edit out: List<u8>, rivals: Rivals) {
+  out.push(u8(rivals.size))
+  for rival in rivals {
+    out.extend(rival.initials)
+    out.put_be64(u64(rival.score))
+    out.put_be64(u64(rival.rank))
+    out.put_be64(rival.points_to_pass)
+  }
 }
