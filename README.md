@@ -47,6 +47,8 @@ Anything else gets no reply.
 |-:|-|
 | 8 | rank |
 | 8 | plays on the board, counting this one |
+| 8 | the next milestone, or 0 in first place. It's the nearest better rank of 1, 3, 10, 25, 50, 100, 250, 500, 1,000 and so on |
+| 8 | the points needed to reach it, for which a tie is enough |
 | 1 + 27 each | a count, and up to 3 rivals with higher scores, nearest first |
 | 1 + 27 each | a count, and up to 3 rivals with equal or lower scores, nearest first |
 

@@ -20,7 +20,15 @@ pub data Game {
 pub type Status = entered | resent | number_taken | in_the_future | invalid | try_later
 
 pub data Rival { initials: Text, score: u64, rank: u64, points_to_pass: u64 }
-pub data Standing { rank: u64, board_size: u64, ahead: List<Rival>, behind: List<Rival> }
+
+pub data Standing {
+  rank: u64,
+  board_size: u64,
+  milestone: (u64, u64),
+  ahead: List<Rival>,
+  behind: List<Rival>,
+}
+
 pub data Standings { season: Text, local: Standing, world: Standing }
 pub data Reply { server_time: u64, status: Status, standings: Standings? }
 
@@ -65,6 +73,7 @@ fn read_standing(edit fields: cursor.Cursor) -> Standing {
   Standing {
     rank: fields.be64(),
     board_size: fields.be64(),
+    milestone: (fields.be64(), fields.be64()),
     ahead: read_rivals(edit fields),
     behind: read_rivals(edit fields),
   }

@@ -46,6 +46,16 @@ test "a reply has the nearest rivals, and the points that would pass each" {
   })
 }
 
+test "a reply has the next milestone on each board, unless the play leads it" {
+  with_server(() => {
+    for number in u64(1)..=12 { _ = send(Game { number, score: number * 100, venue: 2 }) }
+
+    standings = send(Game { number: 1, score: 150 }).standings else panic("it was refused")
+    expect standings.local.rank == 1 and standings.local.milestone == (0, 0)
+    expect standings.world.rank == 12 and standings.world.milestone == (10, 150)
+  })
+}
+
 test "another game, another difficulty and bought continues each have their own boards" {
   with_server(() => {
     for game in [

@@ -8,11 +8,15 @@ const rivals_each_side = 3
 pub data Rival { initials: Initials, score: Score, rank: Size, points_to_pass: u64 }
 pub type Rivals = List<Rival> where it.size <= rivals_each_side
 
+// A rank to aim for, and the fewest extra points that would have reached it.
+pub data Milestone { rank: Size, points_needed: Score }
+
 pub data Standing {
   rank: Size,
   board_size: Size,
-  ahead: Rivals,   // those with a higher score, nearest first
-  behind: Rivals,  // those with the same score or a lower one, nearest first
+  milestone: Milestone?,  // none in first place
+  ahead: Rivals,          // those with a higher score, nearest first
+  behind: Rivals,         // those with the same score or a lower one, nearest first
 }
 
 pub data Standings { season: Season, local: Standing, world: Standing }
@@ -36,15 +40,19 @@ fn standing_on(state: State, board: Board, id: PlayId, score: Score) -> Standing
     .filter(((other_id, _)) => other_id != id)
     .map(((_, other)) => other)
 
+  rank = rank_of(state, board, score)
   Standing {
-    rank: rank_of(state, board, score),
+    rank,
     board_size: state.board_size(board),
+    milestone: next_milestone_rank(rank).map(goal => milestone_at(state, board, score, goal)),
     ahead: ahead.map(other => rival_of(state, board, score, other)),
     behind: behind.first_items(rivals_each_side).map(other => rival_of(state, board, score, other)),
   }
 }
 
 fn rank_of(state: State, board: Board, score: Score) -> Size { 1 + state.count_above(board, score) }
+
+// ## Rivals
 
 fn rival_of(state: State, board: Board, score: Score, other: Play) -> Rival {
   Rival {
@@ -61,4 +69,52 @@ fn points_to_pass(score: Score, rival: Score) -> u64 {
   claim result == 0 or score + result - 1 == rival
 
   if score > rival { 0 } else { u64(rival - score + 1) }
+}
+
+// ## Milestones
+
+// The milestones are 1, 3, 10, 25, 50, 100, 250, 500, 1,000 and so on.
+fn next_milestone_rank(rank: Size) -> Size? {
+  // Everyone but the leaders has one. It's a better rank, and no further than 3 is from 10.
+  claim (result is none) == (rank <= 1)
+  claim if result is some(goal) { 1 <= goal < rank and 3 * rank <= 10 * goal }
+
+  if rank <= 1 { return none }
+  if rank <= 3 { return 1 }
+  if rank <= 10 { return 3 }
+
+  var power: Size = 10
+  while power * 10 < rank {
+    invariant 10 <= power < rank and power % 10 == 0
+
+    power *= 10
+  }
+
+  if power * 5 < rank { power * 5 } else if power * 5 / 2 < rank { power * 5 / 2 } else { power }
+}
+
+// The store can count the scores above one, but can't find the score at a rank without walking to
+// it. So this searches by halves, between a score that falls short and one that's enough.
+fn milestone_at(state: State, board: Board, score: Score, goal: Size) -> Milestone {
+  require rank_of(state, board, score) > goal
+
+  // That many points reach the milestone, and one fewer doesn't.
+  claim result.rank == goal
+  claim rank_of(state, board, score + result.points_needed) <= goal
+  claim rank_of(state, board, score + result.points_needed - 1) > goal
+
+  var short = score, enough = state.top_score(board) else panic("the play is on its board")
+  if enough <= short or rank_of(state, board, enough) > goal {
+    panic("the top score reaches every milestone")
+  }
+
+  while enough - short > 1 {
+    invariant score <= short < enough
+    invariant rank_of(state, board, short) > goal and rank_of(state, board, enough) <= goal
+
+    middle = short + (enough - short) / 2
+    if rank_of(state, board, middle) <= goal { enough = middle } else { short = middle }
+  }
+
+  Milestone { rank: goal, points_needed: enough - score }
 }

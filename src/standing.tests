@@ -44,9 +44,17 @@ fn model_rival(board: [Game], mine: Game, rival: Game) -> Rival {
   }
 }
 
+// Tying with whoever holds a place is enough to share it.
+fn model_milestone(board: [Game], mine: Game) -> Milestone? {
+  goal = try [1, 3, 10, 25, 50, 100, 250, 500].last_where(it => it < model_rank(board, mine.score))
+  scores = board.map(game => game.score).sorted().reversed()
+  Milestone { rank: goal, points_needed: scores[goal - 1] - mine.score }
+}
+
 fn expect_standing(standing: Standing, board: [Game], mine: Game) {
   expect standing.rank == model_rank(board, mine.score)
   expect standing.board_size == board.size
+  expect standing.milestone == model_milestone(board, mine)
 
   others = board
     .filter(game => game.id != mine.id)
@@ -100,4 +108,13 @@ test "standings agree with the model on crowded boards" {
   })
 
   expect_same_as_model(sent)
+}
+
+test "the next milestone is the nearest one with a better rank" {
+  milestones = [1, 3, 10, 25, 50, 100, 250, 500, 1_000, 2_500, 5_000, 10_000, 25_000]
+  for rank in 1..30_000 {
+    expect next_milestone_rank(rank) == milestones.last_where(it => it < rank)
+  }
+
+  expect next_milestone_rank(4_000_000_000) == 2_500_000_000
 }

@@ -103,3 +103,7 @@ pub fn State.plays_above(self, board: Board, score: Score, limit: Size) -> List<
 pub fn State.plays_from(self, board: Board, score: Score, limit: Size) -> List<(PlayId, Play)> {
   @plays.all_by(it => it.places).under(board).from((board, -score)).limit(limit).to_list()
 }
+
+pub fn State.top_score(self, board: Board) -> Score? {
+  @plays.all_by(it => it.places).under(board).limit(1).values().first()?.score
+}

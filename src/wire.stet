@@ -79,6 +79,8 @@ fn put_standings(edit out: List<u8>, standings: Standings) {
 fn put_standing(edit out: List<u8>, standing: Standing) {
   out.put_be64(u64(standing.rank))
   out.put_be64(u64(standing.board_size))
+  out.put_be64(u64(standing.milestone?.rank else 0))
+  out.put_be64(u64(standing.milestone?.points_needed else 0))
   put_rivals(edit out, standing.ahead)
   put_rivals(edit out, standing.behind)
 }
