@@ -4,9 +4,9 @@ A UDP server that answers a finished game with its local and worldwide rank, the
 A play goes on two boards, its venue's and the world's. There's a pair for each season (a quarter of the year, in UTC), game, difficulty and number of continues. A rank is one more than the number of higher scores on the board, so equal scores share one.
 
 ## The protocol
-A cabinet sends one datagram for a play, and sends it again until it gets an answer. Numbers are unsigned and big-endian, and times are seconds since 1970.
+A cabinet sends one datagram for a play, and sends it again until it gets an answer. Numbers are unsigned and big-endian, and times are seconds since 1970. A signature is the HMAC-SHA-256 of all the bytes before it, under the venue's key.
 
-### Request: exactly 448 bytes
+### Request: exactly 480 bytes
 | Bytes | Field |
 |-:|-|
 | 5 | `PLAY`, and the version, 1 |
@@ -20,8 +20,9 @@ A cabinet sends one datagram for a play, and sends it again until it gets an ans
 | 8 | score, of up to 18 digits |
 | 3 | initials, in printable ASCII, padded with spaces |
 | 398 | zeros, so that no reply is larger than its request |
+| 32 | signature |
 
-Anything else gets no reply.
+Anything else gets no reply, and nor does an unknown venue or a wrong signature.
 
 ### Reply
 | Bytes | Field |
@@ -32,6 +33,7 @@ Anything else gets no reply.
 | 1 | status |
 | 3 | with status 0 or 1: the season's year (2) and quarter (1) |
 | varies | with status 0 or 1: the standing at the venue, and then the worldwide one |
+| 32 | signature |
 
 | Status | Meaning | What the cabinet does |
 |-:|-|-|

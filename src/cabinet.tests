@@ -1,5 +1,7 @@
 // A cabinet for scenes. It follows README.md's layouts, and shares no code with the server.
+import codec
 import cursor
+import sha256
 import server/scenarios { udp_connect_to, write_bytes }
 
 pub const scene_start = 1_803_891_600  // 2027-03-01 09:00 UTC
@@ -38,7 +40,18 @@ pub fn Reply.ranks(self) -> Text {
   "{season}, {local.rank} of {local.board_size} here, {world.rank} of {world.board_size} worldwide"
 }
 
-pub fn Game.datagram(self) -> List<u8> {
+fn key_of(venue: u32) -> [u8; 32] { sha256.sha256("venue {venue}") }
+
+// The server knows venues 1 and 2.
+pub fn venues_file() -> Text { "1 {codec.hex(key_of(1))}\n2 {codec.hex(key_of(2))}\n" }
+
+pub fn signed_by(venue: u32, message: [u8]) -> List<u8> {
+  concat([message, sha256.hmac_bytes(key_of(venue), message)])
+}
+
+pub fn Game.datagram(self) -> List<u8> { signed_by(@venue, @message()) }
+
+pub fn Game.message(self) -> List<u8> {
   var out = concat(["PLAY\x01", @id_bytes()])
   out.put_be64(@played_at)
   out.put_be32(@game)
@@ -55,7 +68,10 @@ fn Game.id_bytes(self) -> List<u8> {
 }
 
 fn Game.read_reply(self, bytes: [u8]) -> Reply {
-  var fields = cursor.new(bytes)
+  message = bytes[..bytes.size - 32]
+  expect bytes == signed_by(@venue, message)
+
+  var fields = cursor.new(message)
   expect fields.bytes(5) == "RANK\x01" and fields.bytes(16) == @id_bytes()
   server_time = fields.be64()
   status = Status.all[fields.u8()]

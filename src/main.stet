@@ -1,4 +1,4 @@
-// standing --listen HOST:PORT [--data FOLDER]
+// standing --listen HOST:PORT --venues FILE [--data FOLDER]
 //
 // A UDP server that tells an arcade cabinet where a finished game stands.
 import cli
@@ -7,23 +7,30 @@ import net
 import serving
 import system
 import tasks
+import server/config
 import server/saved_state
 import ./server
 import ./state { database }
+import ./venues { Venues }
 
 data Options is cli.Cli {
   listen: net.Address,  // where cabinets send their plays
+  venues: cli.File,     // the file that has each venue's key
   data: cli.File?,      // the folder that holds the plays (data by default)
 }
 
-fn serve_until_stopped(address: net.Address) -> u8 {
+fn read_venues(file: cli.File) -> Venues {
+  venues.parse(io.read_text(file.path())) catch e { fail config.exit_error(2, "{file}: {e}") }
+}
+
+fn serve_until_stopped(address: net.Address, known_venues: Venues) -> u8 {
   _serving = serving.begin()
   socket = net.listen_udp(address.host, address.port)
   port = LocalPort.of_socket(socket) else panic("an open UDP socket has a port")
   Console.line("listening on {address.line_with_port(port)}")
   was_told_to_stop = tasks.cancel_when(
     () => {
-      server.serve(socket)
+      server.serve(socket, known_venues)
       tasks.is_canceled()
     },
     () => { _ = Signal.wait_for_term() },
@@ -36,8 +43,9 @@ fn serve_until_stopped(address: net.Address) -> u8 {
 fn main() -> u8 {
   system.private_file_modes()
   options = cli.read<Options>("standing")
+  known_venues = read_venues(options.venues)
   data: Path = options.data?.path() else "data"
   with saved_state.Store = database.open_in(data, saved_state.Options {}) {
-    database.upkeep().run(() => serve_until_stopped(options.listen))
+    database.upkeep().run(() => serve_until_stopped(options.listen, known_venues))
   }
 }

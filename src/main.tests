@@ -1,11 +1,16 @@
 // These tests run the real main on a simulated network, disk and clock.
 import server/scenarios { move_clock, stored_rows }
-import ./cabinet { Game, Rival, scene_start, send, send_bytes }
+import ./cabinet { Game, Rival, scene_start, send, send_bytes, signed_by, venues_file }
 
 with scenarios
 
 fn with_server(scene: fn()) {
-  scenarios.run(main, settings: ["--listen", "127.0.0.1:8090"], scene)
+  scenarios.run(
+    main,
+    settings: ["--listen", "127.0.0.1:8090", "--venues", "venues.txt"],
+    files: [("venues.txt", venues_file())],
+    scene,
+  )
 }
 
 test "a play is ranked at its venue and worldwide, and equal scores share a rank" {
@@ -144,12 +149,23 @@ test "a play with a field out of range is refused" {
 
 test "a datagram that isn't a request gets no reply" {
   with_server(() => {
-    request = Game { number: 1 }.datagram()
-    expect send_bytes(request[..request.size - 1]).is_empty()
-    expect send_bytes(request + [0]).is_empty()
-    expect send_bytes(concat(["RANK", request[4..]])).is_empty()
-    expect send_bytes(concat(["PLAY\x02", request[5..]])).is_empty()
+    message = Game { number: 1 }.message()
+    expect send_bytes(signed_by(1, message[..message.size - 1])).is_empty()
+    expect send_bytes(signed_by(1, message + [0])).is_empty()
+    expect send_bytes(signed_by(1, concat(["RANK", message[4..]]))).is_empty()
+    expect send_bytes(signed_by(1, concat(["PLAY\x02", message[5..]]))).is_empty()
     expect send_bytes(Game { number: 1, venue: 0 }.datagram()).is_empty()
     expect send(Game { number: 1 }).status == :entered
+  })
+}
+
+test "a play that its venue didn't sign gets no reply, and isn't entered" {
+  with_server(() => {
+    game = Game { number: 1 }
+    raised = concat([Game { ..game, score: 9_999 }.message(), game.datagram().last_items(32)])
+    expect send_bytes(raised).is_empty()
+    expect send_bytes(signed_by(2, game.message())).is_empty()
+    expect send_bytes(Game { ..game, venue: 3 }.datagram()).is_empty()
+    expect stored_rows("plays").is_empty()
   })
 }

@@ -5,6 +5,7 @@ import server/rules
 import ./play { Play, PlayId, UnixTime }
 import ./standing { standings_of }
 import ./state { database, Verdict }
+import ./venues { Key, Venues }
 import ./wire { Answer }
 
 // Past this many, datagrams wait in the socket or are dropped, and their cabinets send them again.
@@ -16,12 +17,12 @@ const request_time_limit = 5s
 data Datagram { sender: net.Peer, bytes: List<u8> }
 
 // Runs until it's canceled or the socket fails.
-pub fn serve(socket: net.Socket) {
+pub fn serve(socket: net.Socket, venues: Venues) {
   tasks.workers<Datagram>(
     max_tasks: max_requests_at_once,
     limits: tasks.request_limits,
     () => next_datagram(socket),
-    datagram => tasks.uncanceled(request_time_limit, () => handle(socket, datagram)),
+    datagram => tasks.uncanceled(request_time_limit, () => handle(socket, venues, datagram)),
   )
 }
 
@@ -34,8 +35,19 @@ fn next_datagram(socket: net.Socket) -> tasks.Next<Datagram> {
   }
 }
 
-fn handle(socket: net.Socket, datagram: Datagram) {
+fn handle(socket: net.Socket, venues: Venues, datagram: Datagram) {
+  // Nothing is saved or sent unless the datagram is signed.
+  claim before answer_play(_, _) { Key.has_signed(_, datagram.bytes) returned true }
+  claim before Udp.reply(_, _, _) { Key.has_signed(_, datagram.bytes) returned true }
+
+  // A forged sender gets at most one reply, which is smaller than what the forger sent.
+  claim Udp.reply.calls.size <= 1
+  claim before Udp.reply(_, _, reply) { reply.size < datagram.bytes.size }
+
   request = wire.decode_request(datagram.bytes) else return
+  key = venues.key_of(request.id.venue) else return
+  if not key.has_signed(datagram.bytes) { return }
+
   answer: Answer = if request.play is some(play) {
     answer_play(request.id, play)
   } else {
@@ -45,7 +57,7 @@ fn handle(socket: net.Socket, datagram: Datagram) {
   now = UnixTime.of(Clock.now().seconds()) else panic("the clock is between 1970 and 9999")
 
   // A reply that can't be sent is like one that's lost: the cabinet asks again.
-  _ = Udp.reply(socket, datagram.sender, wire.encode_reply(request.id, now, answer))
+  _ = Udp.reply(socket, datagram.sender, key.sign(wire.encode_reply(request.id, now, answer)))
 }
 
 fn answer_play(id: PlayId, play: Play) -> Answer {

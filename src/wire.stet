@@ -2,6 +2,7 @@
 import cursor
 import ./play { Initials, Play, PlayId, Rules, Score, UnixTime, Venue }
 import ./standing { Rivals, Standing, Standings }
+import ./venues
 
 const request_magic = "PLAY"
 const reply_magic = "RANK"
@@ -9,7 +10,7 @@ const version: u8 = 1
 
 // A request is padded to be larger than any reply, so that the server is no use for flooding a
 // forged address.
-pub const request_size = 448
+pub const request_size = 480
 
 // `play` is none if one of its fields is out of range.
 pub data Request { id: PlayId, play: Play? }
@@ -23,7 +24,7 @@ pub table Refusal | code: u8 {
 
 pub type Answer = entered(Standings) | resent(Standings) | refused(Refusal)
 
-// Returns none if these bytes aren't a request at all.
+// Returns none if these bytes aren't a request at all. It doesn't check their signature.
 pub fn decode_request(bytes: [u8]) -> Request? {
   claim if result is not none { bytes.size == request_size }
 
@@ -48,6 +49,9 @@ fn read_play(edit fields: cursor.Cursor) -> Play? {
 }
 
 pub fn encode_reply(id: PlayId, now: UnixTime, answer: Answer) -> List<u8> {
+  // Even when it's signed, a reply is smaller than a request.
+  claim result.size + venues.signature_size < request_size
+
   var out = copy reply_magic.bytes
   out.push(version)
   out.put_be32(id.venue)
@@ -86,6 +90,8 @@ fn put_standing(edit out: List<u8>, standing: Standing) {
 }
 
 fn put_rivals(edit out: List<u8>, rivals: Rivals) {
+  claim out.size == old out.size + 1 + 27 * rivals.size
+
   out.push(u8(rivals.size))
   for rival in rivals {
     out.extend(rival.initials)

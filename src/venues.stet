@@ -1,0 +1,56 @@
+// Each venue's key, which signs its plays and the replies to them.
+import codec
+import sha256
+import ./play { Venue }
+
+pub const signature_size = 32
+
+pub type Key { bytes: List<u8> } where bytes.size == 32
+pub type Venues { keys: Map<Venue, Key> }
+
+// This doesn't quote the line, which may hold a key.
+pub data BadLine { number: Int, is_repeat: Bool = false }
+
+pub BadLine is Shown {
+  fn text(self) -> LogLine {
+    if @is_repeat { return "line {@number} repeats a venue" }
+    "line {@number} isn't a venue's number and a key of 64 hex digits"
+  }
+}
+
+// Each line has a venue's number and its key, and `#` begins a comment.
+pub fn parse(text: Str) -> Venues {
+  var keys = Map<Venue, Key>()
+  for index, line in text.lines() {
+    (entry, _) = line.cut('#')
+    if entry.is_blank() { continue }
+    (venue, key) = parse_entry(entry) else fail BadLine { number: index + 1 }
+    if keys.has(venue) { fail BadLine { number: index + 1, is_repeat: true } }
+    keys[venue] = key
+  }
+
+  Venues { keys }
+}
+
+fn parse_entry(entry: Str) -> (Venue, Key)? {
+  [number, hex] = entry.words().list()[..] else return none
+  venue = try Venue.of(try number.parse_digits(10))
+  bytes = try codec.from_hex(hex)
+  if bytes.size != 32 { return none }
+  (venue, Key { bytes })
+}
+
+pub fn Venues.key_of(self, venue: Venue) -> Key? { @keys.get(venue) }
+
+// Returns the message, followed by its signature.
+pub fn Key.sign(self, message: [u8]) -> List<u8> {
+  claim result.size == message.size + signature_size
+
+  concat([message, sha256.sign(@bytes, message).to_send()])
+}
+
+// Whether the datagram ends with this key's signature of all the rest.
+pub fn Key.has_signed(self, datagram: [u8]) -> Bool {
+  end = datagram.size - signature_size
+  end >= 0 and sha256.verify(@bytes, datagram[..end], datagram[end..])
+}
