@@ -112,7 +112,7 @@ fn read_rivals(edit fields: cursor.Cursor) -> List<Rival> {
 // Returns the reply, which is empty if there wasn't one.
 pub fn send_bytes(bytes: [u8], sender: Str = "cabinet") -> List<u8> {
   udp_connect_to(sender, 8090)
-  write_bytes(sender, bytes, 10s).bytes()
+  write_bytes(sender, bytes, 30s).bytes()
 }
 
 pub fn try_send(game: Game, sender: Str = "cabinet") -> Reply? {

@@ -1,6 +1,9 @@
 // These tests run the real main on a simulated network, disk and clock.
-import server/scenarios { move_clock, stored_rows }
-import ./cabinet { Game, Rival, scene_start, send, send_bytes, signed_by, venues_file }
+import tasks
+import server/scenarios {
+  checkpoint, move_clock, power_loss, send_sigterm, set_disk_fault, start, stored_rows, wait,
+}
+import ./cabinet { Game, Rival, scene_start, send, send_bytes, signed_by, try_send, venues_file }
 
 with scenarios
 
@@ -167,5 +170,111 @@ test "a play that its venue didn't sign gets no reply, and isn't entered" {
     expect send_bytes(signed_by(2, game.message())).is_empty()
     expect send_bytes(Game { ..game, venue: 3 }.datagram()).is_empty()
     expect stored_rows("plays").is_empty()
+  })
+}
+
+// ## Races and failures
+
+test "copies of a play that arrive together are entered once" {
+  with_server(() => {
+    set_disk_fault(each(:ok, :slow(1s)))
+    replies =
+      simulate(only: [], () => tasks.map_index(3, i => send(Game { number: 1 }, "copy {i}")))
+    expect replies.count(reply => reply.status == :entered) == 1
+    for reply in replies {
+      expect reply.ranks() == "2027-Q1, 1 of 1 here, 1 of 1 worldwide"
+    }
+  })
+}
+
+test "of two plays that arrive together with one number, only one is entered" {
+  with_server(() => {
+    replies = simulate(only: [], () => {
+      tasks.map([u64(10), 20], score => send(Game { number: 1, score }, "score {score}"))
+    })
+
+    expect replies.map(reply => reply.status.name).sorted() == ["entered", "number_taken"]
+  })
+}
+
+test "cabinets that finish together are all ranked" {
+  with_server(() => {
+    games = List.filled_by(4, i => Game { number: 1, cabinet: u32(i), score: u64(100 - i) })
+    replies = simulate(only: [], () => tasks.map(games, game => send(game, "at {game.cabinet}")))
+    expect replies.all(reply => reply.status == :entered)
+    for i, game in games {
+      expect send(game).ranks() == "2027-Q1, {i + 1} of 4 here, {i + 1} of 4 worldwide"
+    }
+  })
+}
+
+test "the boards survive a power failure" {
+  with_server(() => {
+    _ = send(Game { number: 1, score: 900, venue: 2 })
+    before = send(Game { number: 2, score: 500 })
+
+    power_loss()
+    start([])
+    after = send(Game { number: 2, score: 500 })
+    expect after.status == :resent and after.standings == before.standings
+  })
+}
+
+test "while the disk is full, a new play has to wait and a resent one is answered" {
+  with_server(() => {
+    _ = send(Game { number: 1, score: 500 })
+    set_disk_fault(:full)
+    expect send(Game { number: 2, score: 900 }).status == :try_later
+    expect send(Game { number: 1, score: 500 }).ranks() == "2027-Q1, 1 of 1 here, 1 of 1 worldwide"
+
+    set_disk_fault(:ok)
+    expect send(Game { number: 2, score: 900 }).status == :entered
+  })
+}
+
+test "a play is answered even if saving it runs past the time limit" {
+  with_server(() => {
+    set_disk_fault(:slow(8s))
+    (saving, queued) = tasks.all(
+      () => send(Game { number: 1 }, "first"),
+      () => {
+        wait(100ms)
+        send(Game { number: 2 }, "second")
+      },
+    )
+    expect saving.status == :entered and queued.status == :entered
+
+    set_disk_fault(:ok)
+    expect send(Game { number: 2 }).ranks() == "2027-Q1, 1 of 2 here, 1 of 2 worldwide"
+  })
+}
+
+test "a shutdown answers a play that's being saved" {
+  with_server(() => {
+    since = checkpoint()
+    set_disk_fault(:slow(1s))
+    (reply, _) = tasks.all(
+      () => send(Game { number: 1 }),
+      () => {
+        wait(100ms)
+        send_sigterm()
+      },
+    )
+    expect reply.status == :entered and since.exit_codes() == [0]
+  })
+}
+
+// This runs many times, with a crash, a power loss, a full disk or a failed sync at each write.
+test "whatever fails, a play that got its standing is kept, and none is entered twice" {
+  with_server(() => {
+    _ = send(Game { number: 1, score: 900 })
+    game = Game { number: 2, score: 500 }
+    replies = simulate(() => tasks.map_index(2, i => try_send(game, "copy {i}")))
+
+    power_loss()
+    start([])
+    reply = send(game)
+    expect reply.ranks() == "2027-Q1, 2 of 2 here, 2 of 2 worldwide"
+    if replies.any(first => first?.standings is not none) { expect reply.status == :resent }
   })
 }

@@ -11,8 +11,10 @@ import ./wire { Answer }
 // Past this many, datagrams wait in the socket or are dropped, and their cabinets send them again.
 const max_requests_at_once = 1_024
 
-// How long a request may wait for the disk, and so how long it can hold up a shutdown.
-const request_time_limit = 5s
+// A shutdown doesn't cancel saving or replying, so each has a limit. They're separate so that a
+// slow disk can't use up the reply's time.
+const save_time_limit = 5s
+const reply_time_limit = 1s
 
 data Datagram { sender: net.Peer, bytes: List<u8> }
 
@@ -22,7 +24,7 @@ pub fn serve(socket: net.Socket, venues: Venues) {
     max_tasks: max_requests_at_once,
     limits: tasks.request_limits,
     () => next_datagram(socket),
-    datagram => tasks.uncanceled(request_time_limit, () => handle(socket, venues, datagram)),
+    datagram => handle(socket, venues, datagram),
   )
 }
 
@@ -49,15 +51,16 @@ fn handle(socket: net.Socket, venues: Venues, datagram: Datagram) {
   if not key.has_signed(datagram.bytes) { return }
 
   answer: Answer = if request.play is some(play) {
-    answer_play(request.id, play)
+    tasks.uncanceled(save_time_limit, () => answer_play(request.id, play))
   } else {
     :refused(:invalid)
   }
 
   now = UnixTime.of(Clock.now().seconds()) else panic("the clock is between 1970 and 9999")
+  signed_reply = key.sign(wire.encode_reply(request.id, now, answer))
 
   // A reply that can't be sent is like one that's lost: the cabinet asks again.
-  _ = Udp.reply(socket, datagram.sender, key.sign(wire.encode_reply(request.id, now, answer)))
+  _ = tasks.uncanceled(reply_time_limit, () => Udp.reply(socket, datagram.sender, signed_reply))
 }
 
 fn answer_play(id: PlayId, play: Play) -> Answer {
