@@ -1,6 +1,7 @@
 // Receives datagrams, and answers each in a task of its own.
 import net
 import tasks
+import server/rate
 import server/rules
 import ./play { Play, PlayId, UnixTime }
 import ./standing { standings_of }
@@ -15,6 +16,10 @@ const max_requests_at_once = 1_024
 // slow disk can't use up the reply's time.
 const save_time_limit = 5s
 const reply_time_limit = 1s
+
+// Plays are kept for good, so this stops one broken or hacked cabinet from quickly filling the
+// server. The burst is for a venue that's catching up after an outage.
+const new_plays_per_venue = rate.Rate { name: "new plays", n: 10, per: 1s, burst: 10_000 }
 
 data Datagram { sender: net.Peer, bytes: List<u8> }
 
@@ -78,6 +83,7 @@ fn save_if_new(id: PlayId, play: Play) -> Verdict? {
   // Only a new play needs the disk, so a resent one is answered even when that's full.
   verdict = database.state().judge(id, play, Clock.now())
   if verdict is not :new { return verdict }
+  if not rate.spend(new_plays_per_venue, "{id.venue}", 1) { return none }
 
   // This judges the play again, since another copy of it may get there first.
   database.change(rules.no_caller(), (state, tx) => state.enter(id, play, tx.now)) catch e {

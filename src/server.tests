@@ -1,0 +1,24 @@
+import system { FakeDisk }
+import server/saved_state
+import ./play { Rules, Venue }
+
+with Fs, Disk, FileInfo, FileControl = FakeDisk.new()
+
+fn submit(venue: Venue, number: u64) -> Verdict? {
+  rules = Rules { game: 1, difficulty: 1, continues: 0 }
+  play = Play { rules, score: 100, initials: "ANN", played_at: 0 }
+  save_if_new(PlayId { venue, cabinet: 1, number }, play)
+}
+
+test "a venue that sends too many new plays has to wait, and nobody else does" {
+  with saved_state.Store = database.open_in("data", saved_state.Options {}) {
+    expect rate.spend(new_plays_per_venue, "1", 9_999)
+    expect submit(1, 1) == :new
+    expect submit(1, 2) is none
+    expect submit(1, 1) == :resent
+    expect submit(2, 1) == :new
+
+    _ = tasks.sleep(1s)
+    expect submit(1, 2) == :new
+  }
+}
