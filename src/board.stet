@@ -8,6 +8,10 @@ pub data Season { year: time.Year, quarter: Quarter }
 pub Season is Ordered
 
 pub fn season_of(played_at: UnixTime) -> Season {
+  // The play's date is in its season's year, and in one of its three months.
+  spec day = time.date(Moment.from_seconds(played_at))
+  claim result.year == day.year and 3 * result.quarter - 2 <= day.month <= 3 * result.quarter
+
   date = time.date(Moment.from_seconds(played_at))
   Season { year: date.year, quarter: (date.month + 2) / 3 }
 }
@@ -24,4 +28,18 @@ pub fn local_board(id: PlayId, play: Play) -> Board {
 
 pub fn world_board(play: Play) -> Board {
   Board { season: season_of(play.played_at), rules: play.rules, venue: every_venue }
+}
+
+// Two plays meet on a board exactly when they're comparable, and locally when they also share a
+// venue.
+pub proof fn only_comparable_plays_meet(id: PlayId, play: Play, other_id: PlayId, other: Play) {
+  spec are_comparable = play.rules.game == other.rules.game
+    and play.rules.difficulty == other.rules.difficulty
+    and play.rules.continues == other.rules.continues
+    and season_of(play.played_at) == season_of(other.played_at)
+
+  claim (world_board(play) == world_board(other)) == are_comparable
+  claim (local_board(id, play) == local_board(other_id, other))
+    == (are_comparable and id.venue == other_id.venue)
+  claim local_board(id, play) != world_board(other)
 }
