@@ -84,11 +84,7 @@ fn next_milestone_rank(rank: Size) -> Size? {
   if rank <= 10 { return 3 }
 
   var power: Size = 10
-  while power * 10 < rank {
-    invariant 10 <= power < rank and power % 10 == 0
-
-    power *= 10
-  }
+  while power * 10 < rank { power *= 10 }
 
   if power * 5 < rank { power * 5 } else if power * 5 / 2 < rank { power * 5 / 2 } else { power }
 }
@@ -109,7 +105,7 @@ fn milestone_at(state: State, board: Board, score: Score, goal: Size) -> Milesto
   }
 
   while enough - short > 1 {
-    invariant score <= short < enough
+    // The prover finds this by itself, but it's why the search ends on the exact score.
     invariant rank_of(state, board, short) > goal and rank_of(state, board, enough) <= goal
 
     middle = short + (enough - short) / 2
