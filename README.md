@@ -27,7 +27,7 @@ Plays are saved in the data folder before they're answered, and are also all kep
 
 ## What's proved
 These assume that the library's store works as it says.
-- A play is entered exactly when its number is unused and its time is at most 5 minutes ahead. Sending it again changes nothing, and no play is ever changed or removed.
+- A valid play that reaches the store is entered exactly when its number is unused and its time is at most 5 minutes ahead. Sending it again changes nothing, and no play is ever changed or removed.
 - A play's season is the quarter of the time that it gives. Two plays are assigned the same board exactly when their season, game, difficulty and continues match, and for a local board their venue too. That a standing is read from the right board is only tested.
 - The points to pass a rival's score are enough, and one fewer would only tie. Finding the rivals is only tested.
 - The points for a milestone reach its rank, and one fewer doesn't, as the server counts ranks. The counting is only tested.
