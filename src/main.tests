@@ -162,6 +162,22 @@ test "a datagram that isn't a request gets no reply" {
   })
 }
 
+test "a signed request whose padding isn't all zeros gets no reply, and isn't entered" {
+  with_server(() => {
+    // The second would be told that it's invalid, if its padding were right.
+    for game in [Game { number: 1 }, Game { number: 1, played_at: u64.max_value() }] {
+      for (at, byte) in [(50, 1), (200, 7), (447, 128)] {
+        var message = game.message()
+        message[at] = u8(byte)
+        expect send_bytes(signed_by(1, message)).is_empty()
+      }
+    }
+
+    expect stored_rows("plays").is_empty()
+    expect send(Game { number: 1 }).status == :entered
+  })
+}
+
 test "a play that its venue didn't sign gets no reply, and isn't entered" {
   with_server(() => {
     game = Game { number: 1 }

@@ -11,6 +11,8 @@ const version: u8 = 1
 // A request is padded to be larger than any reply, so that the server is no use for flooding a
 // forged address.
 pub const request_size = 480
+const padding_start = 50
+const padding_end = request_size - venues.signature_size
 
 // `play` is none if one of its fields is out of range.
 pub data Request { id: PlayId, play: Play? }
@@ -29,6 +31,7 @@ pub fn decode_request(bytes: [u8]) -> Request? {
   claim if result is not none { bytes.size == request_size }
 
   if bytes.size != request_size { return none }
+  if bytes[padding_start..padding_end].any(byte => byte != 0) { return none }
   var fields = cursor.new(bytes)
   read_request(edit fields) catch _ { panic("a request has room for every field") }
 }
