@@ -42,8 +42,9 @@ pub fn Reply.ranks(self) -> Text {
 
 fn key_of(venue: u32) -> [u8; 32] { sha256.sha256("venue {venue}") }
 
-// The server knows venues 1 and 2.
-pub fn venues_file() -> Text { "1 {codec.hex(key_of(1))}\n2 {codec.hex(key_of(2))}\n" }
+pub fn venues_file(venues: [u32]) -> Text {
+  venues.map(venue => "{venue} {codec.hex(key_of(venue))}\n").join("")
+}
 
 pub fn signed_by(venue: u32, message: [u8]) -> List<u8> {
   concat([message, sha256.hmac_bytes(key_of(venue), message)])

@@ -3,15 +3,19 @@ import tasks
 import server/scenarios {
   checkpoint, move_clock, power_loss, send_sigterm, set_disk_fault, start, stored_rows, wait,
 }
-import ./cabinet { Game, Rival, scene_start, send, send_bytes, signed_by, try_send, venues_file }
+import ./cabinet {
+  Game, Reply, Rival, scene_start, send, send_bytes, signed_by, try_send, venues_file,
+}
 
 with scenarios
 
-fn with_server(scene: fn()) {
+fn with_server(scene: fn()) { with_server_for([1, 2], scene) }
+
+fn with_server_for(venues: [u32], scene: fn()) {
   scenarios.run(
     main,
     settings: ["--listen", "127.0.0.1:8090", "--venues", "venues.txt"],
-    files: [("venues.txt", venues_file())],
+    files: [("venues.txt", venues_file(venues))],
     scene,
   )
 }
@@ -186,6 +190,72 @@ test "a play that its venue didn't sign gets no reply, and isn't entered" {
     expect send_bytes(signed_by(2, game.message())).is_empty()
     expect send_bytes(Game { ..game, venue: 3 }.datagram()).is_empty()
     expect stored_rows("plays").is_empty()
+  })
+}
+
+// ## Every bit counts
+
+// Each of these differs from `game` in one bit of its rules.
+fn with_other_rules(game: Game) -> List<Game> {
+  List.filled_by(32, bit => Game { ..game, game: game.game ^ u32(1 << bit) })
+    + List.filled_by(32, bit => Game { ..game, difficulty: game.difficulty ^ u32(1 << bit) })
+    + List.filled_by(16, bit => Game { ..game, continues: game.continues ^ u16(1 << bit) })
+}
+
+// Enters the games, and returns the replies to their resends once they've been read back from disk.
+fn enter_and_restart(games: [Game]) -> List<Reply> {
+  for game in games { expect send(game).status == :entered }
+
+  power_loss()
+  start([])
+  replies = games.map(game => send(game))
+  expect replies.all(reply => reply.status == :resent)
+  replies
+}
+
+test "rules that differ in any one bit have their own boards" {
+  with_server(() => {
+    bits = each(u32(0), u32.max_value())
+    first = Game { number: 0, game: bits, difficulty: bits, continues: u16.wrap(bits) }
+    var games = with_other_rules(first) + [first]
+    for number in 0..games.size { games[number].number = u64(number) }
+
+    for reply in enter_and_restart(games) {
+      expect reply.ranks() == "2027-Q1, 1 of 1 here, 1 of 1 worldwide"
+    }
+  })
+}
+
+test "a copy that differs in any one bit of its rules or its score isn't a resend" {
+  with_server(() => {
+    game = Game { number: 1 }
+    expect send(game).status == :entered
+
+    other_scores = List.filled_by(60, bit => Game { ..game, score: game.score ^ u64(1 << bit) })
+    for other in with_other_rules(game) + other_scores {
+      expect send(other).status == :number_taken
+    }
+  })
+}
+
+test "cabinet or play numbers that differ in any one bit belong to different plays" {
+  with_server(() => {
+    games = List.filled_by(32, bit => Game { cabinet: u32(1 << bit), number: 0 })
+      + List.filled_by(64, bit => Game { cabinet: 0, number: u64(1) << bit })
+      + [Game { cabinet: 0, number: 0 }]
+
+    for reply in enter_and_restart(games) {
+      expect reply.ranks() == "2027-Q1, 1 of 97 here, 1 of 97 worldwide"
+    }
+  })
+}
+
+test "venues that differ in any one bit have their own boards" {
+  venues = List.filled_by(32, bit => ~u32(1 << bit)) + [u32.max_value()]
+  with_server_for(venues, () => {
+    for reply in enter_and_restart(venues.map(venue => Game { number: 1, venue })) {
+      expect reply.ranks() == "2027-Q1, 1 of 1 here, 1 of 33 worldwide"
+    }
   })
 }
 
