@@ -26,9 +26,49 @@ pub table Refusal | code: u8 {
 
 pub type Answer = entered(Standings) | resent(Standings) | refused(Refusal)
 
+// ## Requests
+
+// These three give README.md's layout by position.
+pub spec fn is_request(bytes: [u8]) -> Bool {
+  bytes.size == 480
+    and bytes[..4] == "PLAY"
+    and bytes[4] == 1
+    and big_endian(bytes[5..9]) >= 1
+    and every byte in bytes[50..448] { byte == 0 }
+}
+
+pub spec fn has_id(bytes: [u8], id: PlayId) -> Bool {
+  bytes.size >= 21
+    and id.venue == big_endian(bytes[5..9])
+    and id.cabinet == big_endian(bytes[9..13])
+    and id.number == big_endian(bytes[13..21])
+}
+
+pub spec fn has_play(bytes: [u8], play: Play) -> Bool {
+  bytes.size >= 50
+    and play.played_at == big_endian(bytes[21..29])
+    and play.rules.game == big_endian(bytes[29..33])
+    and play.rules.difficulty == big_endian(bytes[33..37])
+    and play.rules.continues == big_endian(bytes[37..39])
+    and play.score == big_endian(bytes[39..47])
+    and play.initials.bytes == bytes[47..50]
+}
+
 // Returns none if these bytes aren't a request at all. It doesn't check their signature.
 pub fn decode_request(bytes: [u8]) -> Request? {
-  claim if result is not none { bytes.size == request_size }
+  // Every request is read, and nothing else is.
+  claim never panics
+  claim (result is not none) == is_request(bytes)
+
+  // Each field is read whole, and a play is left out only if no valid one has these bytes.
+  claim if result is some(request) { has_id(bytes, request.id) }
+  claim if result is some(request) {
+    if request.play is some(play) {
+      has_play(bytes, play)
+    } else {
+      every play: Play { not has_play(bytes, play) }
+    }
+  }
 
   if bytes.size != request_size { return none }
   if bytes[padding_start..padding_end].any(byte => byte != 0) { return none }
@@ -50,6 +90,8 @@ fn read_play(edit fields: cursor.Cursor) -> Play? {
   initials = try Initials.of(try fields.bytes(3).utf8())
   Play { rules, score, initials, played_at }
 }
+
+// ## Replies
 
 pub fn encode_reply(id: PlayId, now: UnixTime, answer: Answer) -> List<u8> {
   // Even when it's signed, a reply is smaller than a request.
