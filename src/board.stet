@@ -30,16 +30,24 @@ pub fn world_board(play: Play) -> Board {
   Board { season: season_of(play.played_at), rules: play.rules, venue: every_venue }
 }
 
-// Two plays meet on a board exactly when they're comparable, and locally when they also share a
-// venue.
-pub proof fn only_comparable_plays_meet(id: PlayId, play: Play, other_id: PlayId, other: Play) {
-  spec are_comparable = play.rules.game == other.rules.game
+// ## Who competes with whom
+
+pub spec fn are_comparable(play: Play, other: Play) -> Bool {
+  play.rules.game == other.rules.game
     and play.rules.difficulty == other.rules.difficulty
     and play.rules.continues == other.rules.continues
     and season_of(play.played_at) == season_of(other.played_at)
+}
 
-  claim (world_board(play) == world_board(other)) == are_comparable
+pub spec fn Board.has(self, id: PlayId, play: Play) -> Bool {
+  self == local_board(id, play) or self == world_board(play)
+}
+
+// Two plays meet on a board exactly when they're comparable, and locally when they also share a
+// venue.
+pub proof fn only_comparable_plays_meet(id: PlayId, play: Play, other_id: PlayId, other: Play) {
+  claim (world_board(play) == world_board(other)) == are_comparable(play, other)
   claim (local_board(id, play) == local_board(other_id, other))
-    == (are_comparable and id.venue == other_id.venue)
+    == (are_comparable(play, other) and id.venue == other_id.venue)
   claim local_board(id, play) != world_board(other)
 }

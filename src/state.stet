@@ -6,10 +6,18 @@ import ./play { Play, PlayId, Score, UnixTime }
 
 // The store keeps an index as a counted search tree, so it counts a range without visiting it. A
 // board is one such range, with the highest score first, and then the earliest to set it.
-pub data PlayIndexes { places: store.Index<(Board, Int, UnixTime)> }
+pub type Place = (Board, Int, UnixTime)
+pub data PlayIndexes { places: store.Index<Place> }
 
 pub PlayIndexes is store.Indexes<PlayId, Play> {
   fn add_keys(edit self, id: PlayId, play: Play) {
+    // A play has one place on each of its two boards, and no other.
+    claim every place: Place {
+      @places.has(place)
+        == ((old @places).has(place)
+          or (place.0.has(id, play) and place.1 == -play.score and place.2 == play.played_at))
+    }
+
     @places.add((local_board(id, play), -play.score, play.played_at))
     @places.add((world_board(play), -play.score, play.played_at))
   }
@@ -78,32 +86,100 @@ pub fn State.enter(edit self, id: PlayId, play: Play, now: Moment) -> Verdict {
   verdict
 }
 
-// ## Reading a board
+// ## A board's ranges in the index
+
+type Places = store.Iter<PlayId, Play, store.InMemory, store.ByIndex<Place>>
+
+fn board_prefix(board: Board) -> store.Prefix<Place> {
+  claim every place: Place { result.covers(place) == (place.0 == board) }
+
+  board
+}
+
+fn score_prefix(board: Board, score: Score) -> store.Prefix<Place> {
+  claim every place: Place {
+    if place.0 == board { comes_before(place, result) == (place.1 < -score) }
+  } by {
+    higher_scores_come_first(board, score, place)
+  }
+
+  (board, -score)
+}
+
+spec fn comes_before(place: Place, prefix: store.Prefix<Place>) -> Bool { prefix.follows(place) }
+
+proof fn higher_scores_come_first(board: Board, score: Score, place: Place) {
+  claim if place.0 == board { comes_before(place, (board, -score)) == (place.1 < -score) }
+}
+
+fn State.places_on(self, board: Board) -> Places {
+  // It has all of the board's plays, and no others.
+  claim if result.keys() returns ids {
+    every id: PlayId {
+      ids.has(id) == (@plays.row(id) is some(play) and board.has(id, play))
+    }
+  }
+
+  @plays.all_by(it => it.places).under(board_prefix(board))
+}
+
+fn State.places_above(self, board: Board, score: Score) -> Places {
+  // It has all of the board's plays with a higher score, and no others.
+  claim if result.keys() returns ids {
+    every id: PlayId {
+      ids.has(id) == (@plays.row(id) is some(play) and board.has(id, play) and play.score > score)
+    }
+  }
+
+  @places_on(board).before(score_prefix(board, score))
+}
+
+// ## Counting
+
+// The store's count of each range is the number of plays in it. Its documentation says so, but it
+// makes no claim about counting an index. So the claims on ranks have this as their condition, and
+// state.tests tests it.
+pub spec fn State.store_counts_right(self) -> Bool {
+  every board: Board {
+    (if @places_on(board) returns places { @is_counted_right(places) }) and every score: Score {
+      if @places_above(board, score) returns places { @is_counted_right(places) }
+    }
+  }
+}
+
+spec fn State.is_counted_right(self, places: Places) -> Bool {
+  places.keys() returns _
+    and places.count() == @plays.entries().count(((id, _)) => places.keys().has(id))
+}
 
 pub fn State.board_size(self, board: Board) -> Size {
-  @plays.all_by(it => it.places).under(board).count()
+  claim if @store_counts_right() {
+    result == @plays.entries().count(((id, play)) => board.has(id, play))
+  }
+
+  @places_on(board).count()
 }
 
 pub fn State.count_above(self, board: Board, score: Score) -> Size {
-  @plays.all_by(it => it.places).under(board).before((board, -score)).count()
+  claim if @store_counts_right() {
+    result == @plays.entries().count(((id, play)) => board.has(id, play) and play.score > score)
+  }
+
+  @places_above(board, score).count()
 }
+
+// ## Finding plays
 
 // The nearest plays with a higher score, nearest first.
 pub fn State.plays_above(self, board: Board, score: Score, limit: Size) -> List<Play> {
-  @plays
-    .all_by(it => it.places)
-    .under(board)
-    .before((board, -score))
-    .reversed()
-    .limit(limit)
-    .values()
+  @places_above(board, score).reversed().limit(limit).values()
 }
 
 // The first plays with this score or a lower one, in the board's order.
 pub fn State.plays_from(self, board: Board, score: Score, limit: Size) -> List<(PlayId, Play)> {
-  @plays.all_by(it => it.places).under(board).from((board, -score)).limit(limit).to_list()
+  @places_on(board).from(score_prefix(board, score)).limit(limit).to_list()
 }
 
 pub fn State.top_score(self, board: Board) -> Score? {
-  @plays.all_by(it => it.places).under(board).limit(1).values().first()?.score
+  @places_on(board).limit(1).values().first()?.score
 }

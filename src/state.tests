@@ -1,0 +1,39 @@
+import random
+import system { FakeDisk }
+import server/rules
+import ./play { Rules }
+
+with Fs, Disk, FileInfo, FileControl = FakeDisk.new()
+
+fn play_with(score: Score, difficulty: u32 = 0) -> Play {
+  Play { rules: Rules { game: 1, difficulty, continues: 0 }, score, initials: "ANN", played_at: 0 }
+}
+
+fn expect_counted_right(state: State, board: Board) {
+  expect state.places_on(board).count() == Set.of(state.places_on(board).keys()).size
+  for score in 0..=100 by 5 {
+    ids = Set.of(state.places_above(board, score).keys())
+    expect state.places_above(board, score).count() == ids.size
+  }
+}
+
+// This is `store_counts_right`, which the proofs about ranks take as given.
+test "the store's count of a range is the number of plays in it" {
+  var rng = random.new(1)
+
+  // The second run starts by rebuilding the index from the first one's plays.
+  for cabinet in u32(1)..=2 {
+    with saved_state.Store = database.open_in("data", saved_state.Options {}) {
+      for number in u64(0)..600 {
+        id = PlayId { venue: u32(1 + rng.below(2)), cabinet, number }
+        play = play_with(rng.below(100), u32(rng.below(2)))
+        expect database.change(rules.no_caller(), (state, tx) => state.enter(id, play, tx.now))
+          == :new
+        if number % 50 == 0 {
+          expect_counted_right(database.state(), local_board(id, play))
+          expect_counted_right(database.state(), world_board(play))
+        }
+      }
+    }
+  }
+}
