@@ -1,6 +1,6 @@
 // Works out where a play stands on its boards.
-import ./board { Board, Season, local_board, season_of, world_board }
-import ./play { Initials, Play, PlayId, Score }
+import ./board { Board, Season, are_comparable, local_board, season_of, world_board }
+import ./play { Initials, Play, PlayId, Score, Venue }
 import ./state { State }
 
 const rivals_each_side = 3
@@ -21,10 +21,62 @@ pub data Standing {
 
 pub data Standings { season: Season, local: Standing, world: Standing }
 
+// ## What a standing has to say
+// A play's field is the plays that it competes with, and itself. These go by the saved plays alone,
+// and know nothing of boards or the index.
+
+spec fn world_field(state: State, mine: Play) -> [(PlayId, Play)] {
+  state.plays.entries().filter(((_, other)) => are_comparable(mine, other))
+}
+
+spec fn local_field(state: State, venue: Venue, mine: Play) -> [(PlayId, Play)] {
+  state.plays.entries().filter(((id, other)) => are_comparable(mine, other) and id.venue == venue)
+}
+
+// A rank is exactly one more than the number of higher scores.
+spec fn rank_in(field: [(PlayId, Play)], score: Int) -> Int {
+  1 + field.count(((_, other)) => other.score > score)
+}
+
+spec fn Milestone.is_just_reached(self, field: [(PlayId, Play)], score: Score) -> Bool {
+  rank_in(field, score + @points_needed) <= @rank
+    and rank_in(field, score + @points_needed - 1) > @rank
+}
+
+spec fn Standing.is_ranked_in(self, field: [(PlayId, Play)], score: Score) -> Bool {
+  opaque
+  @rank == rank_in(field, score)
+    and @board_size == field.size
+    and (every rival in @ahead { rival.rank == rank_in(field, rival.score) })
+    and (every rival in @behind { rival.rank == rank_in(field, rival.score) })
+    and if @milestone is some(goal) {
+      goal.rank < @rank and goal.is_just_reached(field, score)
+    } else {
+      @rank == 1
+    }
+}
+
+proof fn boards_hold_the_fields(state: State, id: PlayId, play: Play) {
+  claim identical(state.plays_on(local_board(id, play)), local_field(state, id.venue, play))
+  claim identical(state.plays_on(world_board(play)), world_field(state, play))
+}
+
+// ## Ranks
+
 // The play has to have been entered. It's read from the state, since a resent copy may have another
 // time.
 pub fn standings_of(state: State, id: PlayId) -> Standings {
+  // The season is the saved play's.
+  claim state.plays.row(id) is some(saved) and result.season == season_of(saved.played_at)
+
+  // The saved play is ranked among all the plays that are comparable with it, and no others.
+  claim if state.store_counts_right() and state.plays.row(id) is some(saved) {
+    result.local.is_ranked_in(local_field(state, id.venue, saved), saved.score)
+      and result.world.is_ranked_in(world_field(state, saved), saved.score)
+  }
+
   play = state.plays.get(id) else panic("the play has been entered")
+  proof boards_hold_the_fields(state, id, play)
   Standings {
     season: season_of(play.played_at),
     local: standing_on(state, local_board(id, play), id, play.score),
@@ -33,6 +85,8 @@ pub fn standings_of(state: State, id: PlayId) -> Standings {
 }
 
 fn standing_on(state: State, board: Board, id: PlayId, score: Score) -> Standing {
+  claim if state.store_counts_right() { result.is_ranked_in(state.plays_on(board), score) }
+
   ahead = state.plays_above(board, score, rivals_each_side)
 
   // This takes one extra, since the play itself may be among them.
@@ -50,11 +104,18 @@ fn standing_on(state: State, board: Board, id: PlayId, score: Score) -> Standing
   }
 }
 
-fn rank_of(state: State, board: Board, score: Score) -> Size { 1 + state.count_above(board, score) }
+fn rank_of(state: State, board: Board, score: Score) -> Size {
+  claim if state.store_counts_right() { result == rank_in(state.plays_on(board), score) }
+
+  1 + state.count_above(board, score)
+}
 
 // ## Rivals
 
 fn rival_of(state: State, board: Board, score: Score, other: Play) -> Rival {
+  claim result.score == other.score
+  claim if state.store_counts_right() { result.rank == rank_in(state.plays_on(board), other.score) }
+
   Rival {
     initials: other.initials,
     score: other.score,
@@ -98,6 +159,7 @@ fn milestone_at(state: State, board: Board, score: Score, goal: Size) -> Milesto
   claim result.rank == goal
   claim rank_of(state, board, score + result.points_needed) <= goal
   claim rank_of(state, board, score + result.points_needed - 1) > goal
+  claim if state.store_counts_right() { result.is_just_reached(state.plays_on(board), score) }
 
   var short = score, enough = state.top_score(board) else panic("the play is on its board")
   if enough <= short or rank_of(state, board, enough) > goal {

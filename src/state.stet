@@ -136,10 +136,15 @@ fn State.places_above(self, board: Board, score: Score) -> Places {
 
 // ## Counting
 
+pub spec fn State.plays_on(self, board: Board) -> [(PlayId, Play)] {
+  @plays.entries().filter(((id, play)) => board.has(id, play))
+}
+
 // The store's count of each range is the number of plays in it. Its documentation says so, but it
 // makes no claim about counting an index. So the claims on ranks have this as their condition, and
 // state.tests tests it.
 pub spec fn State.store_counts_right(self) -> Bool {
+  opaque
   every board: Board {
     (if @places_on(board) returns places { @is_counted_right(places) }) and every score: Score {
       if @places_above(board, score) returns places { @is_counted_right(places) }
@@ -153,19 +158,21 @@ spec fn State.is_counted_right(self, places: Places) -> Bool {
 }
 
 pub fn State.board_size(self, board: Board) -> Size {
-  claim if @store_counts_right() {
-    result == @plays.entries().count(((id, play)) => board.has(id, play))
-  }
+  claim if @store_counts_right() { result == @plays_on(board).size }
 
-  @places_on(board).count()
+  places = @places_on(board)
+  prove if @store_counts_right() { @is_counted_right(places) } by { unfold @store_counts_right() }
+  places.count()
 }
 
 pub fn State.count_above(self, board: Board, score: Score) -> Size {
   claim if @store_counts_right() {
-    result == @plays.entries().count(((id, play)) => board.has(id, play) and play.score > score)
+    result == @plays_on(board).count(((_, play)) => play.score > score)
   }
 
-  @places_above(board, score).count()
+  places = @places_above(board, score)
+  prove if @store_counts_right() { @is_counted_right(places) } by { unfold @store_counts_right() }
+  places.count()
 }
 
 // ## Finding plays
