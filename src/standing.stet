@@ -38,6 +38,10 @@ spec fn rank_in(field: [(PlayId, Play)], score: Int) -> Int {
   1 + field.count(((_, other)) => other.score > score)
 }
 
+spec fn are_ranked_in(rivals: [Rival], field: [(PlayId, Play)]) -> Bool {
+  every rival in rivals { rival.rank == rank_in(field, rival.score) }
+}
+
 spec fn Milestone.is_just_reached(self, field: [(PlayId, Play)], score: Score) -> Bool {
   rank_in(field, score + @points_needed) <= @rank
     and rank_in(field, score + @points_needed - 1) > @rank
@@ -47,13 +51,56 @@ spec fn Standing.is_ranked_in(self, field: [(PlayId, Play)], score: Score) -> Bo
   opaque
   @rank == rank_in(field, score)
     and @board_size == field.size
-    and (every rival in @ahead { rival.rank == rank_in(field, rival.score) })
-    and (every rival in @behind { rival.rank == rank_in(field, rival.score) })
+    and are_ranked_in(@ahead, field)
+    and are_ranked_in(@behind, field)
     and if @milestone is some(goal) {
       goal.rank < @rank and goal.is_just_reached(field, score)
     } else {
       @rank == 1
     }
+}
+
+spec fn Rival.shows(self, other: Play, my_score: Score) -> Bool {
+  @initials == other.initials
+    and @score == other.score
+    and @points_to_pass == max(other.score + 1 - my_score, 0)
+}
+
+// Each is a play with a higher score. One is only left out for three that are at least as near.
+spec fn are_nearest_ahead(rivals: [Rival], field: [(PlayId, Play)], score: Score) -> Bool {
+  are_real = every rival in rivals {
+    rival.score > score and any (_, other) in field { rival.shows(other, score) }
+  }
+
+  are_real and every (_, other) in field {
+    if other.score > score and not rivals.any(rival => rival.shows(other, score)) {
+      rivals.size == 3 and every rival in rivals { rival.score <= other.score }
+    }
+  }
+}
+
+// Each is another play with no higher a score, and none that's left out is nearer. This doesn't say
+// how many there are, since the store doesn't claim that a walk meets my own play only once.
+spec fn are_nearest_behind(
+  rivals: [Rival],
+  field: [(PlayId, Play)],
+  mine: PlayId,
+  score: Score,
+) -> Bool {
+  are_real = every rival in rivals {
+    rival.score <= score and any (id, other) in field { id != mine and rival.shows(other, score) }
+  }
+
+  are_real and every (id, other) in field {
+    if id != mine and other.score <= score and not rivals.any(rival => rival.shows(other, score)) {
+      every rival in rivals { rival.score >= other.score }
+    }
+  }
+}
+
+spec fn Standing.has_rivals_in(self, field: [(PlayId, Play)], id: PlayId, score: Score) -> Bool {
+  opaque
+  are_nearest_ahead(@ahead, field, score) and are_nearest_behind(@behind, field, id, score)
 }
 
 proof fn boards_hold_the_fields(state: State, id: PlayId, play: Play) {
@@ -75,6 +122,12 @@ pub fn standings_of(state: State, id: PlayId) -> Standings {
       and result.world.is_ranked_in(world_field(state, saved), saved.score)
   }
 
+  // Its rivals are the nearest of those plays.
+  claim if state.plays.row(id) is some(saved) {
+    result.local.has_rivals_in(local_field(state, id.venue, saved), id, saved.score)
+      and result.world.has_rivals_in(world_field(state, saved), id, saved.score)
+  }
+
   play = state.plays.get(id) else panic("the play has been entered")
   proof boards_hold_the_fields(state, id, play)
   Standings {
@@ -86,21 +139,15 @@ pub fn standings_of(state: State, id: PlayId) -> Standings {
 
 fn standing_on(state: State, board: Board, id: PlayId, score: Score) -> Standing {
   claim if state.store_counts_right() { result.is_ranked_in(state.plays_on(board), score) }
-
-  ahead = state.plays_above(board, score, rivals_each_side)
-
-  // This takes one extra, since the play itself may be among them.
-  behind = state.plays_from(board, score, rivals_each_side + 1)
-    .filter(((other_id, _)) => other_id != id)
-    .map(((_, other)) => other)
+  claim result.has_rivals_in(state.plays_on(board), id, score)
 
   rank = rank_of(state, board, score)
   Standing {
     rank,
     board_size: state.board_size(board),
     milestone: next_milestone_rank(rank).map(goal => milestone_at(state, board, score, goal)),
-    ahead: ahead.map(other => rival_of(state, board, score, other)),
-    behind: behind.first_items(rivals_each_side).map(other => rival_of(state, board, score, other)),
+    ahead: rivals_ahead(state, board, score),
+    behind: rivals_behind(state, board, id, score),
   }
 }
 
@@ -112,8 +159,26 @@ fn rank_of(state: State, board: Board, score: Score) -> Size {
 
 // ## Rivals
 
+fn rivals_ahead(state: State, board: Board, score: Score) -> Rivals {
+  claim are_nearest_ahead(result, state.plays_on(board), score)
+  claim if state.store_counts_right() { are_ranked_in(result, state.plays_on(board)) }
+
+  state.plays_above(board, score, rivals_each_side)
+    .map(((_, other)) => rival_of(state, board, score, other))
+}
+
+fn rivals_behind(state: State, board: Board, id: PlayId, score: Score) -> Rivals {
+  claim are_nearest_behind(result, state.plays_on(board), id, score)
+  claim if state.store_counts_right() { are_ranked_in(result, state.plays_on(board)) }
+
+  // This takes one extra, since the play itself may be among them.
+  found = state.plays_from(board, score, rivals_each_side + 1)
+  others = found.filter(((other_id, _)) => other_id != id)
+  others.first_items(rivals_each_side).map(((_, other)) => rival_of(state, board, score, other))
+}
+
 fn rival_of(state: State, board: Board, score: Score, other: Play) -> Rival {
-  claim result.score == other.score
+  claim result.shows(other, score)
   claim if state.store_counts_right() { result.rank == rank_in(state.plays_on(board), other.score) }
 
   Rival {

@@ -6,8 +6,7 @@ import ./play { Play, PlayId, Score, UnixTime }
 
 // The store keeps an index as a counted search tree, so it counts a range without visiting it. A
 // board is one such range, with the highest score first, and then the earliest to set it.
-pub type Place = (Board, Int, UnixTime)
-pub data PlayIndexes { places: store.Index<Place> }
+pub data PlayIndexes { places: store.Index<(Board, Int, UnixTime)> }
 
 pub PlayIndexes is store.Indexes<PlayId, Play> {
   fn add_keys(edit self, id: PlayId, play: Play) {
@@ -88,6 +87,7 @@ pub fn State.enter(edit self, id: PlayId, play: Play, now: Moment) -> Verdict {
 
 // ## A board's ranges in the index
 
+type Place = (Board, Int, UnixTime)
 type Places = store.Iter<PlayId, Play, store.InMemory, store.ByIndex<Place>>
 
 fn board_prefix(board: Board) -> store.Prefix<Place> {
@@ -178,12 +178,48 @@ pub fn State.count_above(self, board: Board, score: Score) -> Size {
 // ## Finding plays
 
 // The nearest plays with a higher score, nearest first.
-pub fn State.plays_above(self, board: Board, score: Score, limit: Size) -> List<Play> {
-  @places_above(board, score).reversed().limit(limit).values()
+pub fn State.plays_above(self, board: Board, score: Score, limit: u8) -> List<(PlayId, Play)> {
+  claim every (id, play) in result {
+    @plays.row(id) == play and board.has(id, play) and play.score > score
+  }
+
+  claim every j in 0..result.size {
+    every i in 0..j { result[i].1.score <= result[j].1.score }
+  }
+
+  // A play is only left out if the list is full, and it's no nearer than any in it.
+  claim every id: PlayId {
+    if @plays.row(id) is some(play)
+        and board.has(id, play)
+        and play.score > score
+        and not result.map(row => row.0).has(id) {
+      result.size == limit and every (_, found) in result { found.score <= play.score }
+    }
+  }
+
+  @places_above(board, score).reversed().limit(limit).to_list()
 }
 
 // The first plays with this score or a lower one, in the board's order.
-pub fn State.plays_from(self, board: Board, score: Score, limit: Size) -> List<(PlayId, Play)> {
+pub fn State.plays_from(self, board: Board, score: Score, limit: u8) -> List<(PlayId, Play)> {
+  claim every (id, play) in result {
+    @plays.row(id) == play and board.has(id, play) and play.score <= score
+  }
+
+  claim every j in 0..result.size {
+    every i in 0..j { result[i].1.score >= result[j].1.score }
+  }
+
+  // A play is only left out if the list is full, and it's no nearer than any in it.
+  claim every id: PlayId {
+    if @plays.row(id) is some(play)
+        and board.has(id, play)
+        and play.score <= score
+        and not result.map(row => row.0).has(id) {
+      result.size == limit and every (_, found) in result { found.score >= play.score }
+    }
+  }
+
   @places_on(board).from(score_prefix(board, score)).limit(limit).to_list()
 }
 
