@@ -13,6 +13,12 @@ import ./server
 import ./state { database }
 import ./venues { Venues }
 
+// Nothing is saved or answered except by these functions, whose claims say what and when.
+claim never uses saved_state.Database.change except [server.save_if_new]
+claim never uses server.save_if_new except [server.answer_play]
+claim never uses server.answer_play except [server.handle]
+claim never uses Udp.reply except [server.handle]
+
 data Options is cli.Cli {
   listen: net.Address,  // where cabinets send their plays
   venues: cli.File,     // the file that has each venue's key

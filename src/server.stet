@@ -3,9 +3,10 @@ import net
 import tasks
 import server/rate
 import server/rules
+import server/saved_state { Database }
 import ./play { Play, PlayId, UnixTime }
 import ./standing { standings_of }
-import ./state { database, Verdict }
+import ./state { database, State, Verdict }
 import ./venues { Key, Venues }
 import ./wire { Answer }
 
@@ -68,7 +69,33 @@ fn handle(socket: net.Socket, venues: Venues, datagram: Datagram) {
   _ = tasks.uncanceled(reply_time_limit, () => Udp.reply(socket, datagram.sender, signed_reply))
 }
 
+spec fn reports(answer: Answer, verdict: Verdict?) -> Bool {
+  match answer {
+    :entered(_) => verdict == :new
+    :resent(_) => verdict == :resent
+    :refused(:number_taken) => verdict == :number_taken
+    :refused(:in_the_future) => verdict == :in_the_future
+    :refused(:try_later) => verdict is none
+    :refused(:invalid) => false
+  }
+}
+
 fn answer_play(id: PlayId, play: Play) -> Answer {
+  // The status is the verdict on this play.
+  claim save_if_new.calls.size == 1
+  claim any save_if_new(saved_id, saved) returned verdict {
+    saved_id == id and saved == play and reports(result, verdict)
+  }
+
+  // The standings are this play's, and are read from the saved state.
+  claim if result is :entered(shown) | :resent(shown) {
+    any standings_of(_, ranked) returned standings { ranked == id and identical(standings, shown) }
+  }
+
+  claim before standings_of(state, _) {
+    last Database<State>.state returned saved and identical(state, saved.value)
+  }
+
   verdict = save_if_new(id, play) else return :refused(:try_later)
   match verdict {
     :new => :entered(standings_of(database.state(), id))
@@ -80,6 +107,32 @@ fn answer_play(id: PlayId, play: Play) -> Answer {
 
 // Returns none if the play may not have been saved.
 fn save_if_new(id: PlayId, play: Play) -> Verdict? {
+  // Nothing is entered but this play.
+  claim before State.enter(_, entered_id, entered, _) { entered_id == id and entered == play }
+
+  // A play is only called new once the change that entered it is on disk.
+  claim if result == :new {
+    State.enter returned :new and Database<State>.change<Verdict> returned :new
+  }
+
+  // If a play with this number is saved already, that decides the verdict, and nothing is written.
+  claim any Database<State>.state(_) returned saved {
+    if saved.plays.row(id) is not none {
+      result == (if saved.has_copy_of(id, play) { Verdict.resent } else { :number_taken })
+        and Database.change never called
+        and rate.spend never called
+    }
+  }
+
+  // Any verdict is one that was reached on this play, and there's only none for these two reasons.
+  claim if result is some(verdict) {
+    any State.judge(_, judged_id, judged, _) returned reached {
+      judged_id == id and judged == play and reached == verdict
+    }
+  }
+
+  claim (result is none) == (rate.spend returned false or Database.change failed _)
+
   // Only a new play needs the disk, so a resent one is answered even when that's full.
   verdict = database.state().judge(id, play, Clock.now())
   if verdict is not :new { return verdict }

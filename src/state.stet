@@ -53,7 +53,24 @@ fn is_resend(first: Play, play: Play) -> Bool {
   play.rules == first.rules and play.score == first.score and play.initials == first.initials
 }
 
+// Whether this play is saved under this number, though perhaps with another time.
+pub spec fn State.has_copy_of(self, id: PlayId, play: Play) -> Bool {
+  @plays.row(id) is some(saved) and saved == Play { ..play, played_at: saved.played_at }
+}
+
+pub spec fn State.has_other_than(self, id: PlayId, play: Play) -> Bool {
+  @plays.row(id) is not none and not @has_copy_of(id, play)
+}
+
 pub fn State.judge(self, id: PlayId, play: Play, now: Moment) -> Verdict {
+  // A copy of a saved play is recognized whatever its time, and no other play is mistaken for one.
+  claim (result is :resent) == @has_copy_of(id, play)
+  claim (result is :number_taken) == @has_other_than(id, play)
+
+  // A play is new exactly when its number is unused and its time has come.
+  claim (result is :new)
+    == (@plays.row(id) is none and Moment.from_seconds(play.played_at) <= now + 5m)
+
   if @plays.get(id) is some(first) {
     return if is_resend(first, play) { :resent } else { :number_taken }
   }
@@ -74,11 +91,9 @@ pub fn State.enter(edit self, id: PlayId, play: Play, now: Moment) -> Verdict {
     identical(self, old self)
   }
 
-  // A copy of a saved play is always recognized, and another score is never mistaken for one.
-  claim if (old @plays).row(id) == play { result is :resent }
-  claim if result is :resent {
-    @plays.row(id) is some(saved) and saved == Play { ..play, played_at: saved.played_at }
-  }
+  // A copy of a saved play is recognized whatever its time, and no other play is mistaken for one.
+  claim (result is :resent) == (old self).has_copy_of(id, play)
+  claim (result is :number_taken) == (old self).has_other_than(id, play)
 
   verdict = @judge(id, play, now)
   if verdict is :new { @plays.insert(id, play) }
