@@ -1,7 +1,7 @@
 // The datagrams. README.md has their layouts.
 import cursor
 import ./play { Initials, Play, PlayId, Rules, Score, UnixTime, Venue }
-import ./standing { Rivals, Standing, Standings }
+import ./standing { Rival, Rivals, Standing, Standings }
 import ./venues
 
 const request_magic = "PLAY"
@@ -93,7 +93,56 @@ fn read_play(edit fields: cursor.Cursor) -> Play? {
 
 // ## Replies
 
+// These give README.md's layout, up to the signature.
+pub spec fn reply_bytes(id: PlayId, now: UnixTime, answer: Answer) -> [u8] {
+  opaque
+  "RANK\x01".bytes
+    + big_endian_bytes(id.venue, 4)
+    + big_endian_bytes(id.cabinet, 4)
+    + big_endian_bytes(Int(id.number), 8)
+    + big_endian_bytes(now, 8)
+    + answer_bytes(answer)
+}
+
+spec fn answer_bytes(answer: Answer) -> [u8] {
+  match answer {
+    :entered(standings) => [0] + standings_bytes(standings)
+    :resent(standings) => [1] + standings_bytes(standings)
+    :refused(:number_taken) => [2]
+    :refused(:in_the_future) => [3]
+    :refused(:invalid) => [4]
+    :refused(:try_later) => [5]
+  }
+}
+
+spec fn standings_bytes(standings: Standings) -> [u8] {
+  big_endian_bytes(standings.season.year, 2)
+    + [u8(standings.season.quarter)]
+    + standing_bytes(standings.local)
+    + standing_bytes(standings.world)
+}
+
+spec fn standing_bytes(standing: Standing) -> [u8] {
+  big_endian_bytes(standing.rank, 8)
+    + big_endian_bytes(standing.board_size, 8)
+    + big_endian_bytes(standing.milestone?.rank else 0, 8)
+    + big_endian_bytes(standing.milestone?.points_needed else 0, 8)
+    + rivals_bytes(standing.ahead)
+    + rivals_bytes(standing.behind)
+}
+
+spec fn rivals_bytes(rivals: Rivals) -> [u8] { [u8(rivals.size)] + rivals.flat_map(rival_bytes) }
+
+spec fn rival_bytes(rival: Rival) -> [u8] {
+  rival.initials.bytes
+    + big_endian_bytes(rival.score, 8)
+    + big_endian_bytes(rival.rank, 8)
+    + big_endian_bytes(Int(rival.points_to_pass), 8)
+}
+
 pub fn encode_reply(id: PlayId, now: UnixTime, answer: Answer) -> List<u8> {
+  claim result == reply_bytes(id, now, answer)
+
   // Even when it's signed, a reply is smaller than a request.
   claim result.size + venues.signature_size < request_size
 
@@ -119,6 +168,8 @@ pub fn encode_reply(id: PlayId, now: UnixTime, answer: Answer) -> List<u8> {
 }
 
 fn put_standings(edit out: List<u8>, standings: Standings) {
+  claim out == old out + standings_bytes(standings)
+
   out.put_be16(u16(standings.season.year))
   out.push(u8(standings.season.quarter))
   put_standing(edit out, standings.local)
@@ -126,6 +177,8 @@ fn put_standings(edit out: List<u8>, standings: Standings) {
 }
 
 fn put_standing(edit out: List<u8>, standing: Standing) {
+  claim out == old out + standing_bytes(standing)
+
   out.put_be64(u64(standing.rank))
   out.put_be64(u64(standing.board_size))
   out.put_be64(u64(standing.milestone?.rank else 0))
@@ -135,10 +188,13 @@ fn put_standing(edit out: List<u8>, standing: Standing) {
 }
 
 fn put_rivals(edit out: List<u8>, rivals: Rivals) {
+  claim out == old out + rivals_bytes(rivals)
   claim out.size == old out.size + 1 + 27 * rivals.size
 
   out.push(u8(rivals.size))
-  for rival in rivals {
+  for at, rival in rivals {
+    invariant out == old out + [u8(rivals.size)] + rivals[..at].flat_map(rival_bytes)
+
     out.extend(rival.initials)
     out.put_be64(u64(rival.score))
     out.put_be64(u64(rival.rank))
