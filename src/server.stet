@@ -4,7 +4,7 @@ import tasks
 import server/rate
 import server/rules
 import server/saved_state { Database }
-import ./play { Play, PlayId, UnixTime }
+import ./play { Play, PlayId, UnixTime, Venue }
 import ./standing { standings_of }
 import ./state { database, State, Verdict }
 import ./venues { Key, Venues }
@@ -43,10 +43,39 @@ fn next_datagram(socket: net.Socket) -> tasks.Next<Datagram> {
   }
 }
 
+spec fn is_signed_request(bytes: [u8], venues: Venues) -> Bool {
+  wire.is_request(bytes)
+    and venues.listed_key(Venue(big_endian(bytes[5..9]))) is some(key)
+    and bytes[448..] == key.signature_of(bytes[..448])
+}
+
 fn handle(socket: net.Socket, venues: Venues, datagram: Datagram) {
-  // Nothing is saved or sent unless the datagram is signed.
-  claim before answer_play(_, _) { Key.has_signed(_, datagram.bytes) returned true }
-  claim before Udp.reply(_, _, _) { Key.has_signed(_, datagram.bytes) returned true }
+  // Nothing is saved or sent unless the datagram is a request that its own venue signed.
+  claim before answer_play(_, _) { is_signed_request(datagram.bytes, venues) }
+  claim before Udp.reply(_, _, _) { is_signed_request(datagram.bytes, venues) }
+
+  // Every such request is answered, and any valid play in it is passed on just as it was sent.
+  claim if is_signed_request(datagram.bytes, venues) { Udp.reply called }
+  claim before answer_play(id, play) {
+    wire.has_id(datagram.bytes, id) and wire.has_play(datagram.bytes, play)
+  }
+
+  claim before wire.encode_reply(id, _, answer) {
+    wire.has_id(datagram.bytes, id)
+      and if answer is :refused(:invalid) {
+        every play: Play { not wire.has_play(datagram.bytes, play) }
+      } else {
+        last answer_play returned given and identical(given, answer)
+      }
+  }
+
+  // The sender gets that answer and its signature. So a key affects nothing else in a reply.
+  claim before Udp.reply(_, peer, reply) {
+    identical(peer, datagram.sender)
+      and last wire.encode_reply(id, _, _) returned message
+      and venues.listed_key(id.venue) is some(key)
+      and reply == message + key.signature_of(message)
+  }
 
   // A forged sender gets at most one reply, which is smaller than what the forger sent.
   claim Udp.reply.calls.size <= 1

@@ -42,8 +42,14 @@ fn parse_entry(entry: Str) -> (Venue, Key)? {
 
 pub fn Venues.key_of(self, venue: Venue) -> Key? { @keys.get(venue) }
 
+// Claims use this and not `key_of`, so that they don't share a slip in it.
+pub spec fn Venues.listed_key(self, venue: Venue) -> Key? { @keys.get(venue) }
+
+pub spec fn Key.signature_of(self, message: [u8]) -> [u8] { sha256.hmac_of(@bytes, message) }
+
 // Returns the message, followed by its signature.
 pub fn Key.sign(self, message: [u8]) -> List<u8> {
+  claim result == message + @signature_of(message)
   claim result.size == message.size + signature_size
 
   concat([message, sha256.sign(@bytes, message).to_send()])
@@ -51,6 +57,9 @@ pub fn Key.sign(self, message: [u8]) -> List<u8> {
 
 // Whether the datagram ends with this key's signature of all the rest.
 pub fn Key.has_signed(self, datagram: [u8]) -> Bool {
+  spec size = datagram.size - 32
+  claim result == (size >= 0 and datagram[size..] == @signature_of(datagram[..size]))
+
   end = datagram.size - signature_size
   end >= 0 and sha256.verify(@bytes, datagram[..end], datagram[end..])
 }
