@@ -159,6 +159,7 @@ test "a datagram that isn't a request gets no reply" {
     message = Game { number: 1 }.message()
     expect send_bytes(signed_by(1, message[..message.size - 1])).is_empty()
     expect send_bytes(signed_by(1, message + [0])).is_empty()
+    expect send_bytes(signed_by(1, message) + [0]).is_empty()
     expect send_bytes(signed_by(1, concat(["RANK", message[4..]]))).is_empty()
     expect send_bytes(signed_by(1, concat(["PLAY\x02", message[5..]]))).is_empty()
     expect send_bytes(Game { number: 1, venue: 0 }.datagram()).is_empty()
@@ -255,6 +256,81 @@ test "venues that differ in any one bit have their own boards" {
   with_server_for(venues, () => {
     for reply in enter_and_restart(venues.map(venue => Game { number: 1, venue })) {
       expect reply.ranks() == "2027-Q1, 1 of 1 here, 1 of 33 worldwide"
+    }
+  })
+}
+
+// ## Against a plain list
+
+// Each part has few values, so that plays often share a number, a board or a score.
+type Bit = u8 where it <= 1
+type When = last_year | new_year | tomorrow
+data Attempt { venue: Bit, number: u8, score: Bit, continues: Bit, when: When }
+type Step = attempt(Attempt) | resend(u8, When) | crash
+type Steps = List<Step> where it.size <= 24
+
+table time_of(when: When) -> u64 {
+  :last_year => 1_798_761_599
+  :new_year  => 1_798_761_600
+  :tomorrow  => scene_start + 86_400
+}
+
+fn Attempt.game(self) -> Game {
+  Game {
+    venue: 1 + u32(@venue),
+    number: @number % 8,
+    score: @score,
+    continues: @continues,
+    played_at: time_of(@when),
+  }
+}
+
+fn model_ranks(saved: [Game], mine: Game) -> Text {
+  world = saved.filter(it => it.played_at == mine.played_at and it.continues == mine.continues)
+  local = world.filter(it => it.venue == mine.venue)
+  season = if mine.played_at == time_of(:last_year) { "2026-Q4" } else { "2027-Q1" }
+  "{season}, {model_rank(local, mine)} here, {model_rank(world, mine)} worldwide"
+}
+
+fn model_rank(board: [Game], mine: Game) -> Text {
+  "{1 + board.count(it => it.score > mine.score)} of {board.size}"
+}
+
+fn send_to_both(edit saved: List<Game>, game: Game) {
+  reply = send(game)
+  if saved.first_where(it => it.venue == game.venue and it.number == game.number) is some(first) {
+    if first == Game { ..game, played_at: first.played_at } {
+      expect reply.status == :resent and reply.ranks() == model_ranks(saved, first)
+    } else {
+      expect reply.status == :number_taken
+    }
+  } else if game.played_at == time_of(:tomorrow) {
+    expect reply.status == :in_the_future
+  } else {
+    saved.push(game)
+    expect reply.status == :entered and reply.ranks() == model_ranks(saved, game)
+  }
+
+  expect stored_rows("plays").size == saved.size
+}
+
+test "statuses, seasons and ranks agree with a plain list of plays" (steps: Steps) {
+  with_server(() => {
+    var saved = List<Game>()
+    for step in steps {
+      match step {
+        :attempt(attempt) => send_to_both(edit saved, attempt.game())
+        :resend(which, when) => if not saved.is_empty() {
+          send_to_both(edit saved, Game {
+            ..saved[Int(which) % saved.size],
+            played_at: time_of(when),
+          })
+        }
+        :crash => {
+          power_loss()
+          start([])
+        }
+      }
     }
   })
 }
