@@ -40,7 +40,7 @@ pub fn Reply.ranks(self) -> Text {
   "{season}, {local.rank} of {local.board_size} here, {world.rank} of {world.board_size} worldwide"
 }
 
-fn key_of(venue: u32) -> [u8; 32] { sha256.sha256("venue {venue}") }
+pub fn key_of(venue: u32) -> [u8; 32] { sha256.sha256("venue {venue}") }
 
 pub fn venues_file(venues: [u32]) -> Text {
   venues.map(venue => "{venue} {codec.hex(key_of(venue))}\n").join("")

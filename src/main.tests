@@ -1,10 +1,11 @@
 // These tests run the real main on a simulated network, disk and clock.
+import codec
 import tasks
 import server/scenarios {
   checkpoint, move_clock, power_loss, send_sigterm, set_disk_fault, start, stored_rows, wait,
 }
 import ./cabinet {
-  Game, Reply, Rival, scene_start, send, send_bytes, signed_by, try_send, venues_file,
+  Game, Reply, Rival, key_of, scene_start, send, send_bytes, signed_by, try_send, venues_file,
 }
 
 with scenarios
@@ -191,6 +192,30 @@ test "a play that its venue didn't sign gets no reply, and isn't entered" {
     expect send_bytes(signed_by(2, game.message())).is_empty()
     expect send_bytes(Game { ..game, venue: 3 }.datagram()).is_empty()
     expect stored_rows("plays").is_empty()
+  })
+}
+
+test "no reply and no line of the log has a venue's key" {
+  with_server(() => {
+    since = checkpoint()
+    game = Game { number: 1 }
+    var replies = [
+      game,
+      game,
+      Game { ..game, score: 5 },
+      Game { number: 2, played_at: scene_start + 3_600 },
+      Game { number: 2, initials: "" },
+    ].map(it => send_bytes(it.datagram()))
+
+    replies.push(send_bytes(signed_by(2, game.message())))
+    set_disk_fault(:full)
+    replies.push(send_bytes(Game { number: 2 }.datagram()))
+    expect since.was_logged("can't save a play")
+
+    shown = concat([replies.flat_map(it => it), since.log_lines().join("\n"), since.output()])
+    for key in [key_of(1), key_of(2)] {
+      expect not shown.contains(key) and not shown.contains(codec.hex(key))
+    }
   })
 }
 

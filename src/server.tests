@@ -22,3 +22,13 @@ test "a venue that sends too many new plays has to wait, and nobody else does" {
     expect submit(1, 2) == :new
   }
 }
+
+test "a venue that has used up its burst may add ten plays a second" {
+  with saved_state.Store = database.open_in("data", saved_state.Options {}) {
+    expect rate.spend(new_plays_per_venue, "1", 10_000)
+    _ = tasks.sleep(1s)
+    for number in u64(1)..=10 { expect submit(1, number) == :new }
+    expect submit(1, 11) is none
+    expect database.state().plays.size() == 10
+  }
+}
