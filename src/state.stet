@@ -186,7 +186,7 @@ pub fn State.count_above(self, board: Board, score: Score) -> Size {
   }
 
   places = @places_above(board, score)
-  prove if @store_counts_right() { @is_counted_right(places) } by { unfold @store_counts_right() }
+  prove if @store_counts_right() { @is_counted_right(places) }
   places.count()
 }
 
