@@ -26,17 +26,35 @@ Each line of the venues file has a venue's number and a key of 64 hex digits, an
 Plays are saved in the data folder before they're answered, and are also all kept in memory. With 2 million on one worldwide board, one core took about 8,000 new plays a second in 200 MB, and restarted in 3 seconds. Nothing removes old seasons or a cheat's scores.
 
 ## What's proved
-These assume that the library's store works as it says.
-- A valid play that reaches the store is entered exactly when its number is unused and its time is at most 5 minutes ahead. Sending it again changes nothing, and no play is ever changed or removed.
-- A play's season is the quarter of the time that it gives. Two plays are assigned the same board exactly when their season, game, difficulty and continues match, and for a local board their venue too. That a standing is read from the right board is only tested.
-- The points to pass a rival's score are enough, and one fewer would only tie. Finding the rivals is only tested.
-- The points for a milestone reach its rank, and one fewer doesn't, as the server counts ranks. The counting is only tested.
-- A datagram is neither entered nor answered unless it has passed the signature check, and it gets at most one reply, which is smaller than it was. The check itself, and the choice of the venue's key, are only tested.
+These assume that the library's store works as it says. They're about requests that run to their end, and one that panics gets no reply.
+
+**Standings**
+- A play is indexed on its venue's board and the world's, and no others. Two plays meet exactly when their season, game, difficulty and continues match, and on a local board their venue too.
+- A standing is worked out from the saved play, and its season is the quarter of that play's time, whatever time a resend gives.
+- Each rank, the player's or a rival's, is one more than the number of higher scores among those plays, and a board's size is their number. The points for a milestone reach its rank, and one fewer doesn't. **This stops at the store's count.** The range of the index that's counted is proved to hold just the right plays. That the store then counts each of them once is only tested, since the library makes no claim about it.
+- Each rival is another play on that board, and no play that's left out has a nearer score on that side. Three are shown ahead, if there are that many. The points to pass one are enough, and one fewer would only tie. How many are shown behind, and the order of both lists, are only tested.
+
+**Entering a play**
+- A valid play that reaches the store is entered exactly when its number is unused and its time is at most 5 minutes ahead. No play is ever changed or removed.
+- Status 0 is only given once the change that entered the play is on disk.
+- If a play with that number is saved already, nothing is written. The status is 1 if the two differ in nothing but their time, and otherwise 2.
+- Status 5 is only given if the venue's limit refused the play or saving it failed. That a new play is otherwise accepted, by the server's real clock, is only tested.
+
+**Datagrams**
+- A datagram is answered exactly when it has the request's layout below, padding included, and is signed with its own venue's key. No other is entered. Reading the keys from the venues file is only tested.
+- Every bit of a request's fields is passed on, and status 4 is given exactly when one is out of range.
+- A reply has the layout below, and goes to the sender. There's at most one, which is smaller than the request. The key is used for its signature, which is all that's added to the answer.
+
+## What's checked at run time
+- The store tests every change again for a play that's been changed or removed.
+- A standing is only shown if the play is found among the saved ones.
+- The search for a milestone's points first checks that the board's top score reaches it.
 
 ## What's only tested
-- Ranks, rivals and milestones are compared with a plain list of plays, on generated games and on boards full of ties. test/run.py checks them again on the built server, with 30,000 plays, after killing it.
-- On a simulated network and disk: the datagrams' layouts, copies of a play that race each other, and that an answered play survives crashes, power failures and a full disk.
+- Ranks, rivals and the choice of milestone are compared with a plain list of plays, on generated games and on boards full of ties. test/run.py checks them again on the built server, with 30,000 plays, after killing it.
+- On a simulated network and disk: the whole server against a plain list, copies of a play that race each other, and that an answered play survives crashes, power failures and a full disk. Plays that differ in any one bit of their rules or numbers are still told apart after a restart.
 - The limit on how fast a venue can add plays.
+- That no key is written to the log.
 
 ## The protocol
 A cabinet sends one datagram for a play, and sends it again until it gets an answer. Numbers are unsigned and big-endian, and times are seconds since 1970. A signature is the HMAC-SHA-256 of all the bytes before it, under the venue's key.
