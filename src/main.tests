@@ -419,6 +419,21 @@ test "while the disk is full, a new play has to wait and a resent one is answere
   })
 }
 
+test "while plays can't be saved, the log says so once a minute" {
+  with_server(() => {
+    set_disk_fault(:full)
+    for _ in 0..2 {
+      since = checkpoint()
+      for number in u64(1)..=10 {
+        for venue in u32(1)..=2 { expect send(Game { number, venue }).status == :try_later }
+      }
+
+      expect since.log_lines().count(line => line.contains("can't save a play")) == 1
+      wait(1m)
+    }
+  })
+}
+
 test "a play is answered even if saving it runs past the time limit" {
   with_server(() => {
     set_disk_fault(:slow(8s))
