@@ -1,4 +1,5 @@
 // Receives datagrams, and answers each in a task of its own.
+import error
 import net
 import tasks
 import server/rate
@@ -22,10 +23,16 @@ const reply_time_limit = 1s
 // server. The burst is for a venue that's catching up after an outage.
 const new_plays_per_venue = rate.Rate { name: "new plays", n: 10, per: 1s, burst: 10_000 }
 
+// While the disk or memory is full, every cabinet keeps sending its play again.
+const failure_reports = rate.Rate { name: "failure reports", n: 1, per: 1m }
+
 data Datagram { sender: net.Peer, bytes: List<u8> }
 
 // Runs until it's canceled or the socket fails.
 pub fn serve(socket: net.Socket, venues: Venues) {
+  // Apart from the library's own lines, this is the only way from a datagram to the log.
+  claim never uses Log except [report_failure, Database.change, rate.spend]
+
   tasks.workers<Datagram>(
     max_tasks: max_requests_at_once,
     limits: tasks.request_limits,
@@ -169,7 +176,14 @@ fn save_if_new(id: PlayId, play: Play) -> Verdict? {
 
   // This judges the play again, since another copy of it may get there first.
   database.change(rules.no_caller(), (state, tx) => state.enter(id, play, tx.now)) catch e {
-    Log.line("can't save a play: {e}")
+    report_failure(e)
     return none
   }
+}
+
+fn report_failure(failure: error.Error) {
+  // All senders share one allowance, so no number of datagrams can flood the log.
+  claim before Log.line(_) { rate.spend(failure_reports, "", 1) returned true } except [rate.spend]
+
+  Log.line("can't save a play: {failure}")
 }
