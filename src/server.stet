@@ -185,5 +185,5 @@ fn report_failure(failure: error.Error) {
   // All senders share one allowance, so no number of datagrams can flood the log.
   claim before Log.line(_) { rate.spend(failure_reports, "", 1) returned true } except [rate.spend]
 
-  Log.line("can't save a play: {failure}")
+  if rate.spend(failure_reports, "", 1) { Log.line("can't save a play: {failure}") }
 }
