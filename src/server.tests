@@ -32,3 +32,25 @@ test "a venue that has used up its burst may add ten plays a second" {
     expect database.state().plays.size() == 10
   }
 }
+
+test "copies of a play that arrive while it's being saved don't use up its venue's limit" {
+  with saved_state.Store = database.open_in("data", saved_state.Options {}) {
+    expect rate.spend(new_plays_per_venue, "1", 9_997)
+    verdicts = tasks.map_index(3, _ => submit(1, 1))
+    expect verdicts.count(it => it == :new) == 1 and verdicts.count(it => it == :resent) == 2
+    expect submit(1, 2) == :new and submit(1, 3) == :new
+    expect submit(1, 4) is none
+  }
+}
+
+test "a play that's resent while the disk is full doesn't use up its venue's limit" {
+  with saved_state.Store = database.open_in("data", saved_state.Options {}) {
+    expect rate.spend(new_plays_per_venue, "1", 9_000)
+    Disk.free_bytes = 0
+    for _ in 0..3 {
+      expect tasks.map_index(100, _ => submit(1, 1)).all(it => it is none)
+    }
+
+    expect rate.remaining(new_plays_per_venue, "1").n >= 1_000
+  }
+}
