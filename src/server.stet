@@ -31,7 +31,7 @@ data Datagram { sender: net.Peer, bytes: List<u8> }
 // Runs until it's canceled or the socket fails.
 pub fn serve(socket: net.Socket, venues: Venues) {
   // Apart from the library's own lines, this is the only way from a datagram to the log.
-  claim never uses Log except [report_failure, Database.change, rate.spend]
+  claim never uses Log except [report_failure, Database.change, rate.try_charge]
 
   tasks.workers<Datagram>(
     max_tasks: max_requests_at_once,
@@ -156,7 +156,7 @@ fn save_if_new(id: PlayId, play: Play) -> Verdict? {
     if saved.plays.row(id) is not none {
       result == (if saved.has_copy_of(id, play) { Verdict.resent } else { :number_taken })
         and Database.change never called
-        and rate.spend never called
+        and rate.try_charge never called
     }
   }
 
@@ -167,12 +167,22 @@ fn save_if_new(id: PlayId, play: Play) -> Verdict? {
     }
   }
 
-  claim (result is none) == (rate.spend returned false or Database.change failed _)
+  claim (result is none) == (rate.try_charge returned none or Database.change failed _)
+
+  // A venue's limit is charged once for each play of its own that's entered, and for nothing else.
+  // A charge that isn't committed has to be refunded, since its receipt can't be dropped.
+  claim rate.commit.calls.size == if result == :new { 1 } else { 0 }
+  claim before rate.try_charge(limit, key, n) {
+    identical(limit, new_plays_per_venue) and key == "{id.venue}" and n == 1
+  }
+
+  claim never uses rate.spend except [report_failure]
 
   // Only a new play needs the disk, so a resent one is answered even when that's full.
   verdict = database.state().judge(id, play, Clock.now())
   if verdict is not :new { return verdict }
-  if not rate.spend(new_plays_per_venue, "{id.venue}", 1) { return none }
+  receipt = rate.try_charge(new_plays_per_venue, "{id.venue}", 1) else return none
+  rate.commit(take receipt)
 
   // This judges the play again, since another copy of it may get there first.
   database.change(rules.no_caller(), (state, tx) => state.enter(id, play, tx.now)) catch e {
