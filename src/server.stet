@@ -31,7 +31,7 @@ data Datagram { sender: net.Peer, bytes: List<u8> }
 // Runs until it's canceled or the socket fails.
 pub fn serve(socket: net.Socket, venues: Venues) {
   // Apart from the library's own lines, this is the only way from a datagram to the log.
-  claim never uses Log except [report_failure, Database.change, rate.try_charge]
+  claim never uses Log except [report_failure, Database.change, rate.try_charge, rate.refund]
 
   tasks.workers<Datagram>(
     max_tasks: max_requests_at_once,
@@ -176,15 +176,25 @@ fn save_if_new(id: PlayId, play: Play) -> Verdict? {
     identical(limit, new_plays_per_venue) and key == "{id.venue}" and n == 1
   }
 
+  claim before rate.refund(limit, _) { identical(limit, new_plays_per_venue) }
   claim never uses rate.spend except [report_failure]
 
   // Only a new play needs the disk, so a resent one is answered even when that's full.
   verdict = database.state().judge(id, play, Clock.now())
   if verdict is not :new { return verdict }
   receipt = rate.try_charge(new_plays_per_venue, "{id.venue}", 1) else return none
-  rate.commit(take receipt)
+  outcome = save(id, play)
+  if outcome == :new {
+    rate.commit(take receipt)
+  } else {
+    rate.refund(new_plays_per_venue, take receipt)
+  }
 
-  // This judges the play again, since another copy of it may get there first.
+  outcome
+}
+
+// This judges the play again, since another copy of it may get there first.
+fn save(id: PlayId, play: Play) -> Verdict? {
   database.change(rules.no_caller(), (state, tx) => state.enter(id, play, tx.now)) catch e {
     report_failure(e)
     return none
