@@ -98,6 +98,23 @@ test "a play counts in the season when it was played, however late it's sent" {
   })
 }
 
+test "a cabinet whose clock is a little fast can't enter a play in a season that hasn't begun" {
+  with_server(() => {
+    (next_season, ending) = each((1_806_537_600, "2027-Q1"), (1_830_297_600, "2027-Q4"))
+    move_clock(Duration.from_seconds(next_season - scene_start) - 1m)
+    expect send(Game { number: 1, score: 900, played_at: u64(next_season - 1) }).status == :entered
+
+    game = Game { number: 2, score: 500, played_at: u64(next_season) }
+    reply = send(game)
+    expect reply.ranks() == "in_the_future"
+
+    // The cabinet corrects the play's time, and this copy arrives after midnight.
+    wait(2m)
+    expect send(Game { ..game, played_at: reply.server_time }).ranks()
+      == "{ending}, 2 of 2 here, 2 of 2 worldwide"
+  })
+}
+
 test "a resent play is entered once" {
   with_server(() => {
     expect send(Game { number: 1 }).status == :entered
