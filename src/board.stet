@@ -16,6 +16,11 @@ pub fn season_of(played_at: UnixTime) -> Season {
   Season { year: date.year, quarter: (date.month + 2) / 3 }
 }
 
+pub spec fn Season.has_begun_by(self, now: Moment) -> Bool {
+  today = time.date(now)
+  @year < today.year or (@year == today.year and 3 * @quarter - 2 <= today.month)
+}
+
 // No venue has this number. It stands in for an optional venue, which a key can't hold.
 const every_venue = 0
 

@@ -1,7 +1,7 @@
 // The saved plays, the one way to add to them, and the boards that they make up.
 import server/saved_state
 import server/store
-import ./board { Board, local_board, world_board }
+import ./board { Board, local_board, season_of, world_board }
 import ./play { Play, PlayId, Score, UnixTime }
 
 // The store keeps an index as a counted search tree, so it counts a range without visiting it. A
@@ -83,6 +83,9 @@ pub fn State.enter(edit self, id: PlayId, play: Play, now: Moment) -> Verdict {
   // A play is entered exactly when its number is unused and its time has come.
   claim (result is :new)
     == ((old @plays).row(id) is none and Moment.from_seconds(play.played_at) <= now + 5m)
+
+  // Nobody has played in a season that hasn't begun, whatever their cabinet's clock says.
+  claim if result is :new { season_of(play.played_at).has_begun_by(now) }
 
   // It's entered as it was sent, and no other play is touched.
   claim if result is :new {
