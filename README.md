@@ -35,7 +35,7 @@ These assume that the library's store works as it says. They're about requests t
 - Each rival is another play on that board, and no play that's left out has a nearer score on that side. Three are shown ahead, if there are that many. The points to pass one are enough, and one fewer would only tie. How many are shown behind, and the order of both lists, are only tested.
 
 **Entering a play**
-- A valid play that reaches the store is entered exactly when its number is unused and its time is at most 5 minutes ahead. No play is ever changed or removed.
+- A valid play that reaches the store is entered exactly when its number is unused, its time is at most 5 minutes ahead and its season has begun. No play is ever changed or removed.
 - Status 0 is only given once the change that entered the play is on disk.
 - If a play with that number is saved already, nothing is written. The status is 1 if the two differ in nothing but their time, and otherwise 2.
 - Status 5 is only given if the venue's limit refused the play or saving it failed. That a new play is otherwise accepted, by the server's real clock, is only tested.
@@ -93,7 +93,7 @@ Anything else gets no reply, and nor does an unknown venue or a wrong signature.
 | 0 | The play is entered | Shows the standing |
 | 1 | It was entered already | Shows the standing |
 | 2 | Another play has that number | Sends it under an unused number |
-| 3 | Its time is over 5 minutes ahead of the server's | Corrects its clock and the play's time |
+| 3 | Its time is over 5 minutes ahead of the server's, or in a season that hasn't begun | Corrects its clock and the play's time |
 | 4 | Its score, initials or time is out of range | Gives up |
 | 5 | Try later. It may or may not have been entered | Sends it again |
 

@@ -10,6 +10,10 @@ pub type Initials = Text where it.size == 3 and it.bytes.all(c => c is ' '..='~'
 // In seconds since 1970, up to the end of the year 9999.
 pub type UnixTime = Int where 0 <= it <= time.max_millis / 1000
 
+pub fn unix_time(now: Moment) -> UnixTime {
+  UnixTime.of(now.seconds()) else panic("the clock is between 1970 and 9999")
+}
+
 // Each cabinet numbers its own plays.
 pub data PlayId { venue: Venue, cabinet: u32, number: u64 }
 pub PlayId is Ordered

@@ -5,7 +5,7 @@ import tasks
 import server/rate
 import server/rules
 import server/saved_state { Database }
-import ./play { Play, PlayId, UnixTime, Venue }
+import ./play { Play, PlayId, Venue, unix_time }
 import ./standing { standings_of }
 import ./state { database, State, Verdict }
 import ./venues { Key, Venues }
@@ -98,7 +98,7 @@ fn handle(socket: net.Socket, venues: Venues, datagram: Datagram) {
     :refused(:invalid)
   }
 
-  now = UnixTime.of(Clock.now().seconds()) else panic("the clock is between 1970 and 9999")
+  now = unix_time(Clock.now())
   signed_reply = key.sign(wire.encode_reply(request.id, now, answer))
 
   // A reply that can't be sent is like one that's lost: the cabinet asks again.

@@ -2,7 +2,7 @@
 import server/saved_state
 import server/store
 import ./board { Board, local_board, season_of, world_board }
-import ./play { Play, PlayId, Score, UnixTime }
+import ./play { Play, PlayId, Score, UnixTime, unix_time }
 
 // The store keeps an index as a counted search tree, so it counts a range without visiting it. A
 // board is one such range, with the highest score first, and then the earliest to set it.
@@ -62,27 +62,31 @@ pub spec fn State.has_other_than(self, id: PlayId, play: Play) -> Bool {
   @plays.row(id) is not none and not @has_copy_of(id, play)
 }
 
+spec fn time_has_come(play: Play, now: Moment) -> Bool {
+  Moment.from_seconds(play.played_at) <= now + 5m and season_of(play.played_at).has_begun_by(now)
+}
+
 pub fn State.judge(self, id: PlayId, play: Play, now: Moment) -> Verdict {
   // A copy of a saved play is recognized whatever its time, and no other play is mistaken for one.
   claim (result is :resent) == @has_copy_of(id, play)
   claim (result is :number_taken) == @has_other_than(id, play)
 
   // A play is new exactly when its number is unused and its time has come.
-  claim (result is :new)
-    == (@plays.row(id) is none and Moment.from_seconds(play.played_at) <= now + 5m)
+  claim (result is :new) == (@plays.row(id) is none and time_has_come(play, now))
 
   if @plays.get(id) is some(first) {
     return if is_resend(first, play) { :resent } else { :number_taken }
   }
 
-  if Moment.from_seconds(play.played_at) > now + max_clock_lead { :in_the_future } else { :new }
+  if Moment.from_seconds(play.played_at) > now + max_clock_lead { return :in_the_future }
+  if season_of(play.played_at) > season_of(unix_time(now)) { return :in_the_future }
+  :new
 }
 
 // Adds the play if it's new.
 pub fn State.enter(edit self, id: PlayId, play: Play, now: Moment) -> Verdict {
   // A play is entered exactly when its number is unused and its time has come.
-  claim (result is :new)
-    == ((old @plays).row(id) is none and Moment.from_seconds(play.played_at) <= now + 5m)
+  claim (result is :new) == ((old @plays).row(id) is none and time_has_come(play, now))
 
   // Nobody has played in a season that hasn't begun, whatever their cabinet's clock says.
   claim if result is :new { season_of(play.played_at).has_begun_by(now) }
