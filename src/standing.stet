@@ -98,9 +98,20 @@ spec fn are_nearest_behind(
   }
 }
 
+spec fn are_nearest_first(rivals: [Rival], score: Score) -> Bool {
+  every j in 0..rivals.size {
+    every i in 0..j {
+      (rivals[i].score - score).abs() <= (rivals[j].score - score).abs()
+    }
+  }
+}
+
 spec fn Standing.has_rivals_in(self, field: [(PlayId, Play)], id: PlayId, score: Score) -> Bool {
   opaque
-  are_nearest_ahead(@ahead, field, score) and are_nearest_behind(@behind, field, id, score)
+  are_nearest_ahead(@ahead, field, score)
+    and are_nearest_behind(@behind, field, id, score)
+    and are_nearest_first(@ahead, score)
+    and are_nearest_first(@behind, score)
 }
 
 proof fn boards_hold_the_fields(state: State, id: PlayId, play: Play) {
@@ -161,6 +172,7 @@ fn rank_of(state: State, board: Board, score: Score) -> Size {
 
 fn rivals_ahead(state: State, board: Board, score: Score) -> Rivals {
   claim are_nearest_ahead(result, state.plays_on(board), score)
+  claim are_nearest_first(result, score)
   claim if state.store_counts_right() { are_ranked_in(result, state.plays_on(board)) }
 
   state.plays_above(board, score, rivals_each_side)
@@ -169,6 +181,7 @@ fn rivals_ahead(state: State, board: Board, score: Score) -> Rivals {
 
 fn rivals_behind(state: State, board: Board, id: PlayId, score: Score) -> Rivals {
   claim are_nearest_behind(result, state.plays_on(board), id, score)
+  claim are_nearest_first(result, score)
   claim if state.store_counts_right() { are_ranked_in(result, state.plays_on(board)) }
 
   // This takes one extra, since the play itself may be among them.
