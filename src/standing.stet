@@ -79,8 +79,7 @@ spec fn are_nearest_ahead(rivals: [Rival], field: [(PlayId, Play)], score: Score
   }
 }
 
-// Each is another play with no higher a score, and none that's left out is nearer. This doesn't say
-// how many there are, since the store doesn't claim that a walk meets my own play only once.
+// Each is another play with no higher a score, and none that's left out is nearer.
 spec fn are_nearest_behind(
   rivals: [Rival],
   field: [(PlayId, Play)],
@@ -95,6 +94,18 @@ spec fn are_nearest_behind(
     if id != mine and other.score <= score and not rivals.any(rival => rival.shows(other, score)) {
       every rival in rivals { rival.score >= other.score }
     }
+  }
+}
+
+// A play with no higher a score is only left out if three are shown.
+spec fn are_enough_behind(
+  rivals: [Rival],
+  field: [(PlayId, Play)],
+  mine: PlayId,
+  score: Score,
+) -> Bool {
+  rivals.size == 3 or every (id, other) in field {
+    if id != mine and other.score <= score { rivals.any(rival => rival.shows(other, score)) }
   }
 }
 
@@ -139,6 +150,11 @@ pub fn standings_of(state: State, id: PlayId) -> Standings {
       and result.world.has_rivals_in(world_field(state, saved), id, saved.score)
   }
 
+  claim if state.store_repeats_none() and state.plays.row(id) is some(saved) {
+    are_enough_behind(result.local.behind, local_field(state, id.venue, saved), id, saved.score)
+      and are_enough_behind(result.world.behind, world_field(state, saved), id, saved.score)
+  }
+
   play = state.plays.get(id) else panic("the play has been entered")
   proof boards_hold_the_fields(state, id, play)
   Standings {
@@ -151,6 +167,9 @@ pub fn standings_of(state: State, id: PlayId) -> Standings {
 fn standing_on(state: State, board: Board, id: PlayId, score: Score) -> Standing {
   claim if state.store_counts_right() { result.is_ranked_in(state.plays_on(board), score) }
   claim result.has_rivals_in(state.plays_on(board), id, score)
+  claim if state.store_repeats_none() {
+    are_enough_behind(result.behind, state.plays_on(board), id, score)
+  }
 
   rank = rank_of(state, board, score)
   Standing {
@@ -181,12 +200,21 @@ fn rivals_ahead(state: State, board: Board, score: Score) -> Rivals {
 
 fn rivals_behind(state: State, board: Board, id: PlayId, score: Score) -> Rivals {
   claim are_nearest_behind(result, state.plays_on(board), id, score)
+  claim if state.store_repeats_none() {
+    are_enough_behind(result, state.plays_on(board), id, score)
+  }
+
   claim are_nearest_first(result, score)
   claim if state.store_counts_right() { are_ranked_in(result, state.plays_on(board)) }
 
   // This takes one extra, since the play itself may be among them.
   found = state.plays_from(board, score, rivals_each_side + 1)
   others = found.filter(((other_id, _)) => other_id != id)
+  prove if state.store_repeats_none() { found.all_distinct(row => row.0) } by {
+    unfold state.store_repeats_none()
+  }
+
+  prove if found.all_distinct(row => row.0) { others.size >= found.size - 1 }
   others.first_items(rivals_each_side).map(((_, other)) => rival_of(state, board, score, other))
 }
 

@@ -245,6 +245,19 @@ pub fn State.plays_from(self, board: Board, score: Score, limit: u8) -> List<(Pl
   @places_on(board).from(score_prefix(board, score)).limit(limit).to_list()
 }
 
+// A walk along a board meets each play once. Like `store_counts_right`, this is documented by the
+// store but not claimed, so it's a condition here, and state.tests tests it.
+pub spec fn State.store_repeats_none(self) -> Bool {
+  opaque
+  every board: Board {
+    every score: Score {
+      every limit: u8 {
+        if @plays_from(board, score, limit) returns found { found.all_distinct(row => row.0) }
+      }
+    }
+  }
+}
+
 pub fn State.top_score(self, board: Board) -> Score? {
   @places_on(board).limit(1).values().first()?.score
 }

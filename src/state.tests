@@ -18,11 +18,14 @@ fn expect_counted_right(state: State, board: Board) {
   for score in 0..=100 by 5 {
     ids = Set.of(state.places_above(board, score).keys())
     expect state.places_above(board, score).count() == ids.size
+
+    found = state.plays_from(board, score, 255)
+    expect Set.of(found.map(row => row.0)).size == found.size
   }
 }
 
-// This is `store_counts_right`, which the proofs about ranks take as given.
-test "the store's count of a range is the number of plays in it" {
+// These are `store_counts_right` and `store_repeats_none`, which the proofs take as given.
+test "the store's count of a range is the number of plays in it, and a walk meets each once" {
   var rng = random.new(1)
 
   // The second run starts by rebuilding the index from the first one's plays.
