@@ -3,10 +3,13 @@
 ## Open questions about the spec
 - **How long is a season?** I chose calendar quarters in UTC, so that every venue changes season at the same moment.
 - **When was a play played?** The spec's datagram has no time, but a late resend can't be put in its season without one. So the cabinet sends the time at which the game ended.
-- **Does a season ever close?** Not here. A play is taken however late it comes, so a cabinet whose clock has fallen back to 1970 enters its plays in 1970.
+- **Does a season ever close?** Not here. A play is taken however late it comes, so a cabinet whose clock has fallen back to 1970 enters its plays in 1970, for good, and its players are told that they lead the world. The alternative is to refuse a play that's older than some age.
 - **Do continued games compete with each other?** Only if they bought the same number of continues.
 - **What's a milestone?** I took it to be a rank, such as the top 10, and not a round score.
-- **Who may send a score?** The spec doesn't say, and a UDP sender is easy to forge. So each venue has a key, and signs its plays.
+- **Who may send a score?** The spec doesn't say, and a UDP sender is easy to forge. So each venue has a key, and signs its plays. Nothing stops the venues file from giving two venues one key, and then each can sign for the other.
+- **Should resends be limited?** They aren't. So someone who has captured a request can replay it, without the key, fast enough to crowd out every cabinet. A limit for each venue would stop that, but would let them block that venue's real resends.
+- **How long are plays kept?** For good, and in memory. Once that's 75% full, every venue's new plays are told to try later until the server is given more. One venue at its limit adds about 100 MB a day, and a cheat's scores can't be removed. The alternatives are to drop old seasons, which breaks rule 5, or to keep the boards on disk.
+- **Can a cabinet lose count of its plays?** I assumed not. If one uses a number again for the same rules, score and initials, the new play is taken for a resend. A reply names only the number too, so a late one could be taken for the new play's. Putting the request's signature in the reply would settle that.
 
 ## Rules that must always hold
 1. My rank is exactly one more than the number of higher scores on that board.
@@ -19,6 +22,7 @@
 
 ## Other rules
 - A play is a resend if it has the venue, cabinet, number, rules, score and initials of one that's saved. Its time may differ, and the first that arrived decides the season.
+- A play's time is taken from its cabinet. So a slow clock can put it in the season before, and a fast one can put it in the next, if that has begun by the time it arrives.
 - A resend gets the play's standing as it is now, which may be lower than in the first reply.
 - Every play is ranked, so one player may hold several places on a board.
 - Rivals with equal scores are on the board in the order that they were played.

@@ -32,18 +32,20 @@ These assume that the library's store works as it says. They're about requests t
 - A play is indexed on its venue's board and the world's, and no others. Two plays meet exactly when their season, game, difficulty and continues match, and on a local board their venue too.
 - A standing is worked out from the saved play, and its season is the quarter of that play's time, whatever time a resend gives.
 - Each rank, the player's or a rival's, is one more than the number of higher scores among those plays, and a board's size is their number. The points for a milestone reach its rank, and one fewer doesn't. **This stops at the store's count.** The range of the index that's counted is proved to hold just the right plays. That the store then counts each of them once is only tested, since the library makes no claim about it.
-- Each rival is another play on that board, and no play that's left out has a nearer score on that side. Three are shown ahead, if there are that many. The points to pass one are enough, and one fewer would only tie. How many are shown behind, and the order of both lists, are only tested.
+- Each rival is another play on that board, and no play that's left out has a nearer score on that side. Both lists have the nearest first. The points to pass one are enough, and one fewer would only tie.
+- A list with fewer than three rivals has the initials and score of every play on that side. For those behind, this takes it as given that the store's walk along a board meets each play once. That no play is shown twice, and that two with the same initials and score are both shown, are only tested.
 
 **Entering a play**
 - A valid play that reaches the store is entered exactly when its number is unused, its time is at most 5 minutes ahead and its season has begun. No play is ever changed or removed.
 - Status 0 is only given once the change that entered the play is on disk.
 - If a play with that number is saved already, nothing is written. The status is 1 if the two differ in nothing but their time, and otherwise 2.
 - Status 5 is only given if the venue's limit refused the play or saving it failed. That a new play is otherwise accepted, by the server's real clock, is only tested.
+- A venue's limit is charged once for each of its plays that gets status 0, and any other charge is refunded.
 
 **Datagrams**
-- A datagram is answered exactly when it has the request's layout below, padding included, and is signed with its own venue's key. No other is entered. Reading the keys from the venues file is only tested.
+- A datagram that's been received is answered exactly when it has the request's layout below, padding included, and is signed with its own venue's key. No other is entered. Receiving it, and reading the keys from the venues file, are only tested.
 - Every bit of a request's fields is passed on, and status 4 is given exactly when one is out of range.
-- A reply has the layout below, and goes to the sender. There's at most one, which is smaller than the request. The key is used for its signature, which is all that's added to the answer.
+- A reply has the layout below, and goes to the sender. There's at most one, which is smaller than the request. The key is used for its signature, which is all that's added to the answer. That its time comes from the server's clock is only tested.
 
 ## What's checked at run time
 - The store tests every change again for a play that's been changed or removed.
@@ -53,8 +55,8 @@ These assume that the library's store works as it says. They're about requests t
 ## What's only tested
 - Ranks, rivals and the choice of milestone are compared with a plain list of plays, on generated games and on boards full of ties. test/run.py checks them again on the built server, with 30,000 plays, after killing it.
 - On a simulated network and disk: the whole server against a plain list, copies of a play that race each other, and that an answered play survives crashes, power failures and a full disk. Plays that differ in any one bit of their rules or numbers are still told apart after a restart.
-- The limit on how fast a venue can add plays.
-- That no key is written to the log.
+- The size of the limit on how fast a venue can add plays.
+- That no key is written to the log, and that a failure to save is logged once a minute.
 
 ## The protocol
 A cabinet sends one datagram for a play, and sends it again until it gets an answer. Numbers are unsigned and big-endian, and times are seconds since 1970. A signature is the HMAC-SHA-256 of all the bytes before it, under the venue's key.
