@@ -27,4 +27,4 @@
 - Every play is ranked, so one player may hold several places on a board.
 - Rivals with equal scores are on the board in the order that they were played.
 - A venue may enter 10,000 new plays at once, and 10 a second after that. Any more are told to try later. Resends and plays that couldn't be saved don't count, except while they wait for the disk. A restart gives each venue its 10,000 again.
-- While plays can't be saved, the server logs why once a minute, however many are told to try later.
+- While plays can't be saved, the server logs why once a minute, however many are told to try later. The store adds its own lines for each write that the disk fails.

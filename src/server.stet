@@ -202,7 +202,7 @@ fn save(id: PlayId, play: Play) -> Verdict? {
 }
 
 fn report_failure(failure: error.Error) {
-  // All senders share one allowance, so no number of datagrams can flood the log.
+  // All senders share one allowance for this line, however many datagrams they send.
   claim before Log.line(_) { rate.spend(failure_reports, "", 1) returned true } except [rate.spend]
 
   if rate.spend(failure_reports, "", 1) { Log.line("can't save a play: {failure}") }
