@@ -2,7 +2,8 @@
 import codec
 import tasks
 import server/scenarios {
-  checkpoint, move_clock, power_loss, send_sigterm, set_disk_fault, start, stored_rows, wait,
+  checkpoint, main_host, move_clock, power_loss, send_sigterm, set_disk_fault, start, stored_rows,
+  wait,
 }
 import ./cabinet {
   Game, Reply, Rival, key_of, scene_start, send, send_bytes, signed_by, try_send, venues_file,
@@ -233,6 +234,117 @@ test "no reply and no line of the log has a venue's key" {
     for key in [key_of(1), key_of(2)] {
       expect not shown.contains(key) and not shown.contains(codec.hex(key))
     }
+  })
+}
+
+// ## Replays
+
+// A request takes 100 ms of a scene's time, in which a venue's allowance would grow.
+fn with_clock_stopped(scene: fn()) {
+  with_server(() => {
+    main_host().set_clock_speed(0)
+    scene()
+  })
+}
+
+fn run_clock_for(time: Duration) {
+  main_host().set_clock_speed(100)
+  wait(time)
+  main_host().set_clock_speed(0)
+}
+
+fn replay(game: Game, copies: Int) {
+  for _ in 0..copies { expect send(game).status == :resent }
+}
+
+// Enters the game, and replays it until its venue's allowance is spent.
+fn spend_allowance_on(game: Game) {
+  expect send(game).status == :entered
+  replay(game, 10_000)
+  expect try_send(game) is none
+}
+
+test "a venue gets 10,000 replies with a status other than 0 at once, and then 100 a second" {
+  with_clock_stopped(() => {
+    game = Game { number: 1 }
+    spend_allowance_on(game)
+    expect try_send(Game { ..game, score: 5 }) is none
+    expect try_send(Game { number: 2, played_at: scene_start + 3_600 }) is none
+    expect try_send(Game { number: 2, initials: "" }) is none
+
+    run_clock_for(1s)
+    replay(game, 100)
+    expect try_send(game) is none
+  })
+}
+
+test "a spent allowance holds back no new play, and nothing of another venue's" {
+  with_clock_stopped(() => {
+    theirs = Game { number: 1, venue: 2 }
+    expect send(theirs).status == :entered
+    spend_allowance_on(Game { number: 1 })
+
+    reply = send(Game { number: 2, score: 5 })
+    expect reply.status == :entered and reply.ranks() == "2027-Q1, 2 of 2 here, 3 of 3 worldwide"
+    replay(theirs, 10_000)
+  })
+}
+
+test "wrongly signed datagrams spend nothing of the allowance of the venue that they name" {
+  with_clock_stopped(() => {
+    game = Game { number: 1, venue: 2 }
+    expect send(game).status == :entered
+
+    forged = signed_by(1, game.message())
+    for _ in 0..20_000 { expect send_bytes(forged).is_empty() }
+
+    replay(game, 10_000)
+  })
+}
+
+test "every refusal spends from the same allowance as a resend" {
+  with_clock_stopped(() => {
+    game = Game { number: 1 }
+    expect send(game).status == :entered
+    replay(game, 9_996)
+
+    set_disk_fault(:full)
+    refused = [
+      Game { ..game, score: 5 },
+      Game { number: 2, played_at: scene_start + 3_600 },
+      Game { number: 2, initials: "" },
+      Game { number: 2 },
+    ]
+
+    expect refused.map(it => send(it).status)
+      == [:number_taken, :in_the_future, :invalid, :try_later]
+    expect refused.all(it => try_send(it) is none) and try_send(game) is none
+
+    set_disk_fault(:ok)
+    expect send(Game { number: 2 }).status == :entered
+  })
+}
+
+test "copies of a new play that arrive together get one status 0, and what's left of the allowance" {
+  with_clock_stopped(() => {
+    expect send(Game { number: 1 }).status == :entered
+    replay(Game { number: 1 }, 9_998)
+
+    set_disk_fault(:slow(1s))
+    replies = tasks.map_index(6, i => try_send(Game { number: 2 }, "copy {i}"))
+    expect replies.filter_map(it => it?.status.name).sorted() == ["entered", "resent", "resent"]
+  })
+}
+
+test "a restart gives a venue its whole allowance again" {
+  with_clock_stopped(() => {
+    game = Game { number: 1 }
+    spend_allowance_on(game)
+
+    power_loss()
+    start([])
+    replay(game, 10_000)
+    expect try_send(game) is none
   })
 }
 
