@@ -23,6 +23,16 @@ const reply_time_limit = 1s
 // server. The burst is for a venue that's catching up after an outage.
 const new_plays_per_venue = rate.Rate { name: "new plays", n: 10, per: 1s, burst: 10_000 }
 
+// A captured request can be replayed without the key, so each venue has this allowance for replies
+// with any status but 0. Every venue is tracked, or those past `max_keys` would share their counts.
+const reply_allowance = rate.Rate {
+  name: "reply allowance",
+  n: 100,
+  per: 1s,
+  burst: 10_000,
+  max_keys: u32.max_value(),
+}
+
 // While the disk or memory is full, every cabinet keeps sending its play again.
 const failure_reports = rate.Rate { name: "failure reports", n: 1, per: 1m }
 
@@ -56,6 +66,10 @@ spec fn is_signed_request(bytes: [u8], venues: Venues) -> Bool {
     and bytes[448..] == key.signature_of(bytes[..448])
 }
 
+spec fn has_paid_for_reply(venue: Venue) -> Bool {
+  rate.spend(reply_allowance, "{venue}", 1) returned true
+}
+
 fn handle(socket: net.Socket, venues: Venues, datagram: Datagram) {
   // Nothing is saved or sent unless the datagram is a request that its own venue signed.
   claim before answer_play(_, _) { is_signed_request(datagram.bytes, venues) }
@@ -74,6 +88,11 @@ fn handle(socket: net.Socket, venues: Venues, datagram: Datagram) {
       } else {
         last answer_play returned given and identical(given, answer)
       }
+  }
+
+  // Any reply but status 0 is paid for from its own venue's allowance.
+  claim before wire.encode_reply(id, _, answer) {
+    answer is :entered(_) or has_paid_for_reply(id.venue)
   }
 
   // The sender gets that answer and its signature. So a key affects nothing else in a reply.
@@ -131,6 +150,9 @@ fn answer_play(id: PlayId, play: Play) -> Answer {
   claim before standings_of(state, _) {
     last Database<State>.state returned saved and identical(state, saved.value)
   }
+
+  // A copy of a play pays before its standings are worked out, since they take most of the time.
+  claim before standings_of(_, _) { save_if_new returned :new or has_paid_for_reply(id.venue) }
 
   verdict = save_if_new(id, play) else return :refused(:try_later)
   match verdict {
