@@ -7,7 +7,7 @@
 - **Do continued games compete with each other?** Only if they bought the same number of continues.
 - **What's a milestone?** I took it to be a rank, such as the top 10, and not a round score.
 - **Who may send a score?** The spec doesn't say, and a UDP sender is easy to forge. So each venue has a key, and signs its plays. Nothing stops the venues file from giving two venues one key, and then each can sign for the other.
-- **Should resends be limited?** They aren't. So someone who has captured a request can replay it, without the key, fast enough to crowd out every cabinet. A limit for each venue would stop that, but would let them block that venue's real resends.
+- **Should a venue's share of a failing disk be limited?** It isn't, since the allowance for replies mustn't stop a play from being entered. So every copy of a play that isn't saved yet is tried on the disk. While writes fail, someone who replays such a request gets no more replies than the allowance, but can crowd out other venues' resends until the disk is mended. A limit on how many of a venue's plays may wait for the disk would stop that, but could delay a new play.
 - **How long are plays kept?** For good, and in memory. Once that's 75% full, every venue's new plays are told to try later until the server is given more. One venue at its limit adds about 100 MB a day, and a cheat's scores can't be removed. The alternatives are to drop old seasons, which breaks rule 5, or to keep the boards on disk.
 - **Can a cabinet lose count of its plays?** I assumed not. If one uses a number again for the same rules, score and initials, the new play is taken for a resend. A reply names only the number too, so a late one could be taken for the new play's. Putting the request's signature in the reply would settle that.
 
@@ -19,6 +19,7 @@
 5. Once I've been shown my standing, my score is never lost or changed.
 6. The points that I'm told I need are enough, and one fewer wouldn't be.
 7. Nobody can enter a score for my venue without its key, or use the server to flood someone else.
+8. Someone who replays one venue's requests gets no more replies than its allowance, and spends nothing of another venue's.
 
 ## Other rules
 - A play is a resend if it has the venue, cabinet, number, rules, score and initials of one that's saved. Its time may differ, and the first that arrived decides the season.
@@ -27,4 +28,5 @@
 - Every play is ranked, so one player may hold several places on a board.
 - Rivals with equal scores are on the board in the order that they were played.
 - A venue may enter 10,000 new plays at once, and 10 a second after that. Any more are told to try later. Resends and plays that couldn't be saved don't count, except while they wait for the disk. A restart gives each venue its 10,000 again.
+- A venue's allowance for replies with any status but 0 is separate from that limit. It never stops a play from being entered, and never holds back a status 0. Only a request signed with the venue's key spends it, and a restart gives it back in full.
 - While plays can't be saved, the server logs why once a minute, however many are told to try later. The store adds its own lines for each write that the disk fails.

@@ -43,7 +43,8 @@ These assume that the library's store works as it says. They're about requests t
 - A venue's limit is charged once for each of its plays that gets status 0, and any other charge is refunded.
 
 **Datagrams**
-- A datagram that's been received is answered exactly when it has the request's layout below, padding included, and is signed with its own venue's key. No other is entered. Receiving it, and reading the keys from the venues file, are only tested.
+- A datagram that's been received is only answered or entered if it has the request's layout below, padding included, and is signed with its own venue's key. Every such request is answered, unless its venue's allowance refuses the reply. Receiving it, and reading the keys from the venues file, are only tested.
+- Each reply with any status but 0 spends one from its own venue's allowance, and a resend does so before its standing is worked out. Nothing but a request that the venue signed spends from it. It isn't asked until a valid play has had its chance to be entered, and never holds back a status 0.
 - Every bit of a request's fields is passed on, and status 4 is given exactly when one is out of range.
 - A reply has the layout below, and goes to the sender. There's at most one, which is smaller than the request. The key is used for its signature, which is all that's added to the answer. That its time comes from the server's clock is only tested.
 
@@ -55,7 +56,7 @@ These assume that the library's store works as it says. They're about requests t
 ## What's only tested
 - Ranks, rivals and the choice of milestone are compared with a plain list of plays, on generated games and on boards full of ties. test/run.py checks them again on the built server, with 30,000 plays, after killing it.
 - On a simulated network and disk: the whole server against a plain list, copies of a play that race each other, and that an answered play survives crashes, power failures and a full disk. Plays that differ in any one bit of their rules or numbers are still told apart after a restart.
-- The size of the limit on how fast a venue can add plays.
+- The sizes of a venue's limit on new plays and of its allowance for replies, that venues' allowances are counted apart, and that a restart gives them back.
 - That no key is written to the log, and that a failure to save is logged once a minute.
 
 ## The protocol
@@ -98,6 +99,10 @@ Anything else gets no reply, and nor does an unknown venue or a wrong signature.
 | 3 | Its time is over 5 minutes ahead of the server's, or in a season that hasn't begun | Corrects its clock and the play's time |
 | 4 | Its score, initials or time is out of range | Gives up |
 | 5 | Try later. It may or may not have been entered | Sends it again |
+
+Each venue has an allowance for replies with any status but 0: 10,000 at once, and 100 a second after that. Once it's spent, a request that would get such a reply gets none, and its cabinet sends it again as usual. New plays are still entered, and get their status 0.
+
+So someone who captures a request and replays it, which takes no key, can delay that one venue's resends and refusals for as long as they keep it up. Once the allowance is spent, other venues are answered as promptly as under the same number of wrongly signed datagrams: in about a millisecond, measured at 100,000 a second. The exception is while the disk is failing, when replays of a play that isn't saved yet can crowd out other venues' resends.
 
 ### Standing
 | Bytes | Field |

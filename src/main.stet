@@ -8,6 +8,7 @@ import serving
 import system
 import tasks
 import server/config
+import server/rate
 import server/saved_state
 import ./server
 import ./state { database }
@@ -18,6 +19,10 @@ claim never uses saved_state.Database.change except [server.save_if_new]
 claim never uses server.save_if_new except [server.answer_play]
 claim never uses server.answer_play except [server.handle]
 claim never uses Udp.reply except [server.handle]
+
+// Nothing else spends from a venue's allowance for replies.
+claim never uses rate.spend except [server.pay_for_reply, server.report_failure]
+claim never uses server.pay_for_reply except [server.handle]
 
 data Options is cli.Cli {
   listen: net.Address,  // where cabinets send their plays

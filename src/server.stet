@@ -41,7 +41,13 @@ data Datagram { sender: net.Peer, bytes: List<u8> }
 // Runs until it's canceled or the socket fails.
 pub fn serve(socket: net.Socket, venues: Venues) {
   // Apart from the library's own lines, this is the only way from a datagram to the log.
-  claim never uses Log except [report_failure, Database.change, rate.try_charge, rate.refund]
+  claim never uses Log except [
+    report_failure,
+    Database.change,
+    rate.spend,
+    rate.try_charge,
+    rate.refund,
+  ]
 
   tasks.workers<Datagram>(
     max_tasks: max_requests_at_once,
@@ -75,8 +81,12 @@ fn handle(socket: net.Socket, venues: Venues, datagram: Datagram) {
   claim before answer_play(_, _) { is_signed_request(datagram.bytes, venues) }
   claim before Udp.reply(_, _, _) { is_signed_request(datagram.bytes, venues) }
 
-  // Every such request is answered, and any valid play in it is passed on just as it was sent.
-  claim if is_signed_request(datagram.bytes, venues) { Udp.reply called }
+  // Every such request is answered, unless its venue's allowance is spent. Any valid play in it is
+  // passed on just as it was sent.
+  claim if is_signed_request(datagram.bytes, venues) {
+    Udp.reply called or pay_for_reply returned false
+  }
+
   claim before answer_play(id, play) {
     wire.has_id(datagram.bytes, id) and wire.has_play(datagram.bytes, play)
   }
@@ -86,13 +96,26 @@ fn handle(socket: net.Socket, venues: Venues, datagram: Datagram) {
       and if answer is :refused(:invalid) {
         every play: Play { not wire.has_play(datagram.bytes, play) }
       } else {
-        last answer_play returned given and identical(given, answer)
+        last answer_play returned some(given) and identical(given, answer)
       }
   }
 
   // Any reply but status 0 is paid for from its own venue's allowance.
   claim before wire.encode_reply(id, _, answer) {
     answer is :entered(_) or has_paid_for_reply(id.venue)
+  }
+
+  // Only a request that a venue signed spends from its allowance, and only once.
+  claim pay_for_reply.calls.size <= 1
+  claim before pay_for_reply(venue) {
+    is_signed_request(datagram.bytes, venues) and venue == big_endian(datagram.bytes[5..9])
+  }
+
+  // The allowance isn't asked about a valid play until it has had its chance to be entered, and
+  // not at all if it was.
+  claim before pay_for_reply(_) {
+    (last save_if_new returned verdict and verdict != :new)
+      or every play: Play { not wire.has_play(datagram.bytes, play) }
   }
 
   // The sender gets that answer and its signature. So a key affects nothing else in a reply.
@@ -112,8 +135,9 @@ fn handle(socket: net.Socket, venues: Venues, datagram: Datagram) {
   if not key.has_signed(datagram.bytes) { return }
 
   answer: Answer = if request.play is some(play) {
-    tasks.uncanceled(save_time_limit, () => answer_play(request.id, play))
+    tasks.uncanceled(save_time_limit, () => answer_play(request.id, play)) else return
   } else {
+    if not pay_for_reply(request.id.venue) { return }
     :refused(:invalid)
   }
 
@@ -122,6 +146,14 @@ fn handle(socket: net.Socket, venues: Venues, datagram: Datagram) {
 
   // A reply that can't be sent is like one that's lost: the cabinet asks again.
   _ = tasks.uncanceled(reply_time_limit, () => Udp.reply(socket, datagram.sender, signed_reply))
+}
+
+// Returns false if the venue's allowance is spent.
+fn pay_for_reply(venue: Venue) -> Bool {
+  claim result == has_paid_for_reply(venue)
+  claim rate.spend.calls.size == 1
+
+  rate.spend(reply_allowance, "{venue}", 1)
 }
 
 spec fn reports(answer: Answer, verdict: Verdict?) -> Bool {
@@ -135,15 +167,16 @@ spec fn reports(answer: Answer, verdict: Verdict?) -> Bool {
   }
 }
 
-fn answer_play(id: PlayId, play: Play) -> Answer {
+// Returns none if the play gets no reply.
+fn answer_play(id: PlayId, play: Play) -> Answer? {
   // The status is the verdict on this play.
   claim save_if_new.calls.size == 1
   claim any save_if_new(saved_id, saved) returned verdict {
-    saved_id == id and saved == play and reports(result, verdict)
+    saved_id == id and saved == play and if result is some(answer) { reports(answer, verdict) }
   }
 
   // The standings are this play's, and are read from the saved state.
-  claim if result is :entered(shown) | :resent(shown) {
+  claim if result is some(:entered(shown) | :resent(shown)) {
     any standings_of(_, ranked) returned standings { ranked == id and identical(standings, shown) }
   }
 
@@ -154,12 +187,14 @@ fn answer_play(id: PlayId, play: Play) -> Answer {
   // A copy of a play pays before its standings are worked out, since they take most of the time.
   claim before standings_of(_, _) { save_if_new returned :new or has_paid_for_reply(id.venue) }
 
-  verdict = save_if_new(id, play) else return :refused(:try_later)
+  verdict = save_if_new(id, play)
+  if verdict != :new and not pay_for_reply(id.venue) { return none }
   match verdict {
     :new => :entered(standings_of(database.state(), id))
     :resent => :resent(standings_of(database.state(), id))
     :number_taken => :refused(:number_taken)
     :in_the_future => :refused(:in_the_future)
+    none => :refused(:try_later)
   }
 }
 

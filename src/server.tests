@@ -1,3 +1,4 @@
+import clock { FakeClock }
 import system { FakeDisk }
 import server/saved_state
 import ./play { Rules, Venue }
@@ -52,5 +53,13 @@ test "a play that's resent while the disk is full doesn't use up its venue's lim
     }
 
     expect rate.remaining(new_plays_per_venue, "1").n >= 1_000
+  }
+}
+
+test "a venue's allowance for replies is its own, however many venues have spent from theirs" {
+  with Clock = FakeClock { frozen: true } {
+    with rate.Rates = rate.Meter.new() {
+      for venue in 1..=110_000 { expect rate.spend(reply_allowance, "{venue}", 10_000) }
+    }
   }
 }
