@@ -19,7 +19,7 @@ pub data Game {
 }
 
 // These are in the order of their codes.
-pub type Status = entered | resent | number_taken | in_the_future | invalid | try_later
+pub type Status = entered | resent | number_taken | wrong_clock | invalid | try_later
 
 pub data Rival { initials: Text, score: u64, rank: u64, points_to_pass: u64 }
 

@@ -107,7 +107,7 @@ test "a cabinet whose clock is a little fast can't enter a play in a season that
 
     game = Game { number: 2, score: 500, played_at: u64(next_season) }
     reply = send(game)
-    expect reply.ranks() == "in_the_future"
+    expect reply.ranks() == "wrong_clock"
 
     // The cabinet corrects the play's time, and this copy arrives after midnight.
     wait(2m)
@@ -146,12 +146,45 @@ test "each cabinet has its own play numbers, and can't use one twice" {
 test "a play from the future is refused with the server's time" {
   with_server(() => {
     reply = send(Game { number: 1, played_at: scene_start + 360 })
-    expect reply.status == :in_the_future and scene_start <= reply.server_time < scene_start + 60
-    expect send(Game { number: 1, played_at: 253_402_300_799 }).status == :in_the_future
+    expect reply.status == :wrong_clock and scene_start <= reply.server_time < scene_start + 60
+    expect send(Game { number: 1, played_at: 253_402_300_799 }).status == :wrong_clock
     expect send(Game { number: 1, played_at: scene_start + 300 }).status == :entered
 
     move_clock(-24h)
     expect send(Game { number: 1, played_at: scene_start + 300 }).status == :resent
+  })
+}
+
+test "a play from a cabinet whose clock was reset is refused, and counts once it's corrected" {
+  with_server(() => {
+    for number in u64(1)..=5 {
+      _ = send(Game { number, score: 50_000 * number, initials: "BOB" })
+    }
+
+    game = Game { number: 6, score: 100, played_at: 600 }
+    refusal = send(game)
+    expect refusal.status == :wrong_clock
+    expect send(Game { ..game, played_at: 946_685_400 }).status == :wrong_clock
+    expect stored_rows("plays").size == 5
+
+    corrected = send(Game { ..game, played_at: refusal.server_time })
+    expect corrected.status == :entered
+    expect corrected.ranks() == "2027-Q1, 6 of 6 here, 6 of 6 worldwide"
+
+    late_copy = send(game)
+    expect late_copy.status == :resent and late_copy.standings == corrected.standings
+
+    // Statuses 2 and 4 come before 3, as status 1 does.
+    expect send(Game { ..game, score: 101 }).status == :number_taken
+    expect send(Game { ..game, number: 7, score: 1_000_000_000_000_000_000 }).status == :invalid
+  })
+}
+
+test "a new play may be dated from the first second of 2020" {
+  with_server(() => {
+    expect send(Game { number: 1, played_at: 1_577_836_799 }).status == :wrong_clock
+    reply = send(Game { number: 1, played_at: 1_577_836_800 })
+    expect reply.status == :entered and reply.ranks() == "2020-Q1, 1 of 1 here, 1 of 1 worldwide"
   })
 }
 
@@ -316,8 +349,7 @@ test "every refusal spends from the same allowance as a resend" {
       Game { number: 2 },
     ]
 
-    expect refused.map(it => send(it).status)
-      == [:number_taken, :in_the_future, :invalid, :try_later]
+    expect refused.map(it => send(it).status) == [:number_taken, :wrong_clock, :invalid, :try_later]
     expect refused.all(it => try_send(it) is none) and try_send(game) is none
 
     set_disk_fault(:ok)
@@ -459,7 +491,7 @@ fn send_to_both(edit saved: List<Game>, game: Game) {
       expect reply.status == :number_taken
     }
   } else if game.played_at == time_of(:tomorrow) {
-    expect reply.status == :in_the_future
+    expect reply.status == :wrong_clock
   } else {
     saved.push(game)
     expect reply.status == :entered and reply.ranks() == model_ranks(saved, game)
