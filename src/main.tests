@@ -450,15 +450,16 @@ test "venues that differ in any one bit have their own boards" {
 
 // Each part has few values, so that plays often share a number, a board or a score.
 type Bit = u8 where it <= 1
-type When = last_year | new_year | tomorrow
+type When = before_2020 | last_year | new_year | tomorrow
 data Attempt { venue: Bit, number: u8, score: Bit, continues: Bit, when: When }
 type Step = attempt(Attempt) | resend(u8, When) | crash
 type Steps = List<Step> where it.size <= 24
 
 table time_of(when: When) -> u64 {
-  :last_year => 1_798_761_599
-  :new_year  => 1_798_761_600
-  :tomorrow  => scene_start + 86_400
+  :before_2020 => 1_577_836_799
+  :last_year   => 1_798_761_599
+  :new_year    => 1_798_761_600
+  :tomorrow    => scene_start + 86_400
 }
 
 fn Attempt.game(self) -> Game {
@@ -490,7 +491,7 @@ fn send_to_both(edit saved: List<Game>, game: Game) {
     } else {
       expect reply.status == :number_taken
     }
-  } else if game.played_at == time_of(:tomorrow) {
+  } else if game.played_at == time_of(:before_2020) or game.played_at == time_of(:tomorrow) {
     expect reply.status == :wrong_clock
   } else {
     saved.push(game)

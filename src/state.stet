@@ -91,6 +91,9 @@ pub fn State.enter(edit self, id: PlayId, play: Play, now: Moment) -> Verdict {
   // Nobody has played in a season that hasn't begun, whatever their cabinet's clock says.
   claim if result is :new { season_of(play.played_at).has_begun_by(now) }
 
+  // Nor has anybody played in a season from before the service began.
+  claim if result is :new { season_of(play.played_at).year >= 2020 }
+
   // It's entered as it was sent, and no other play is touched.
   claim if result is :new {
     @plays.row(id) == play and @plays.differs_only_at(old @plays, id)
