@@ -3,7 +3,7 @@
 ## Open questions about the spec
 - **How long is a season?** I chose calendar quarters in UTC, so that every venue changes season at the same moment.
 - **When was a play played?** The spec's datagram has no time, but a late resend can't be put in its season without one. So the cabinet sends the time at which the game ended.
-- **Does a season ever close?** Not here. A play is taken however late it comes, so a cabinet whose clock has fallen back to 1970 enters its plays in 1970, for good, and its players are told that they lead the world. The alternative is to refuse a play that's older than some age.
+- **Does a season ever close?** Not here. A play that's dated 2020 or later is taken however late it comes.
 - **Do continued games compete with each other?** Only if they bought the same number of continues.
 - **What's a milestone?** I took it to be a rank, such as the top 10, and not a round score.
 - **Who may send a score?** The spec doesn't say, and a UDP sender is easy to forge. So each venue has a key, and signs its plays. Nothing stops the venues file from giving two venues one key, and then each can sign for the other.
@@ -15,7 +15,7 @@
 1. My rank is exactly one more than the number of higher scores on that board.
 2. I never compete with a game that had another difficulty, or another number of bought continues.
 3. However often my play is sent, it's entered once.
-4. My play counts in the season when I played it, however late it arrives.
+4. My play, if it's dated 2020 or later, counts in the season when I played it, however late it arrives.
 5. Once I've been shown my standing, my score is never lost or changed.
 6. The points that I'm told I need are enough, and one fewer wouldn't be.
 7. Nobody can enter a score for my venue without its key, or use the server to flood someone else.
@@ -23,7 +23,9 @@
 
 ## Other rules
 - A play is a resend if it has the venue, cabinet, number, rules, score and initials of one that's saved. Its time may differ, and the first that arrived decides the season.
-- A play's time is taken from its cabinet. So a slow clock can put it in the season before, and a fast one can put it in the next, if that has begun by the time it arrives.
+- A play's time is taken from its cabinet. So a slow clock can put it in an earlier season, back to 2020, and a fast one can put it in the next, if that has begun by the time it arrives.
+- No game was played on this service before 2020, so a new play that's dated earlier gets status 3 and isn't entered. Plays that were already saved with such dates stay on their boards, and their resends get status 1.
+- If several statuses fit a request, it gets the first of 4, 1, 2, 3 and 5.
 - A resend gets the play's standing as it is now, which may be lower than in the first reply.
 - Every play is ranked, so one player may hold several places on a board.
 - Rivals with equal scores are on the board in the order that they were played.

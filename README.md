@@ -36,7 +36,7 @@ These assume that the library's store works as it says. They're about requests t
 - A list with fewer than three rivals has the initials and score of every play on that side. For those behind, this takes it as given that the store's walk along a board meets each play once. That no play is shown twice, and that two with the same initials and score are both shown, are only tested.
 
 **Entering a play**
-- A valid play that reaches the store is entered exactly when its number is unused, its time is at most 5 minutes ahead and its season has begun. No play is ever changed or removed.
+- A valid play that reaches the store is entered exactly when its number is unused, its time is in 2020 or later and at most 5 minutes ahead, and its season has begun. No play is ever changed or removed.
 - Status 0 is only given once the change that entered the play is on disk.
 - If a play with that number is saved already, nothing is written. The status is 1 if the two differ in nothing but their time, and otherwise 2.
 - Status 5 is only given if the venue's limit refused the play or saving it failed. That a new play is otherwise accepted, by the server's real clock, is only tested.
@@ -56,6 +56,7 @@ These assume that the library's store works as it says. They're about requests t
 ## What's only tested
 - Ranks, rivals and the choice of milestone are compared with a plain list of plays, on generated games and on boards full of ties. test/run.py checks them again on the built server, with 30,000 plays, after killing it.
 - On a simulated network and disk: the whole server against a plain list, copies of a play that race each other, and that an answered play survives crashes, power failures and a full disk. Plays that differ in any one bit of their rules or numbers are still told apart after a restart.
+- That data from an earlier build, with a play dated 1970, still opens and keeps that play.
 - The sizes of a venue's limit on new plays and of its allowance for replies, that venues' allowances are counted apart, and that a restart gives them back.
 - That no key is written to the log, and that a failure to save is logged once a minute.
 
@@ -96,9 +97,11 @@ Anything else gets no reply, and nor does an unknown venue or a wrong signature.
 | 0 | The play is entered | Shows the standing |
 | 1 | It was entered already | Shows the standing |
 | 2 | Another play has that number | Sends it under an unused number |
-| 3 | Its time is over 5 minutes ahead of the server's, or in a season that hasn't begun | Corrects its clock and the play's time |
+| 3 | The cabinet's clock is wrong: the play's time is before 2020, over 5 minutes ahead of the server's, or in a season that hasn't begun | Corrects its clock and the play's time, and sends it again under the same number |
 | 4 | Its score, initials or time is out of range | Gives up |
 | 5 | Try later. It may or may not have been entered | Sends it again |
+
+A slow clock that reads 2020 or later can't be told from a late play. Its plays are entered in the season that it shows, and stay there.
 
 Each venue has an allowance for replies with any status but 0: 10,000 at once, and 100 a second after that. Once it's spent, a request that would get such a reply gets none, and its cabinet sends it again as usual. New plays are still entered, and get their status 0.
 

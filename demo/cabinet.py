@@ -14,7 +14,7 @@ Reply = namedtuple("Reply", "id server_time status season local world")
 Standing = namedtuple("Standing", "rank board_size milestone points_needed ahead behind")
 Rival = namedtuple("Rival", "initials score rank points_to_pass")
 
-STATUSES = ["entered", "already entered", "number taken", "in the future", "invalid", "try later"]
+STATUSES = ["entered", "already entered", "number taken", "wrong clock", "invalid", "try later"]
 
 
 def encode(key, play):

@@ -3,7 +3,7 @@ import codec
 import tasks
 import server/scenarios {
   checkpoint, main_host, move_clock, power_loss, send_sigterm, set_disk_fault, start, stored_rows,
-  wait,
+  wait, write_file,
 }
 import ./cabinet {
   Game, Reply, Rival, key_of, scene_start, send, send_bytes, signed_by, try_send, venues_file,
@@ -185,6 +185,22 @@ test "a new play may be dated from the first second of 2020" {
     expect send(Game { number: 1, played_at: 1_577_836_799 }).status == :wrong_clock
     reply = send(Game { number: 1, played_at: 1_577_836_800 })
     expect reply.status == :entered and reply.ranks() == "2020-Q1, 1 of 1 here, 1 of 1 worldwide"
+  })
+}
+
+// An earlier build wrote this, and entered its one play in 1970. The log's spare room is left out.
+const data_from_1970 = embed "../test/data_from_1970/"
+
+test "a play that was saved with a date before 2020 stays as it is" {
+  with_server(() => {
+    send_sigterm()
+    for (name, bytes) in data_from_1970 { write_file("old/{name}", bytes) }
+
+    start(["--listen", "127.0.0.1:8090", "--venues", "venues.txt", "--data", "old"])
+    reply = send(Game { number: 1, played_at: each(600, scene_start) })
+    expect reply.status == :resent and reply.ranks() == "1970-Q1, 1 of 1 here, 1 of 1 worldwide"
+    expect send(Game { number: 2, played_at: 600 }).status == :wrong_clock
+    expect send(Game { number: 2 }).ranks() == "2027-Q1, 1 of 1 here, 1 of 1 worldwide"
   })
 }
 

@@ -161,7 +161,7 @@ spec fn reports(answer: Answer, verdict: Verdict?) -> Bool {
     :entered(_) => verdict == :new
     :resent(_) => verdict == :resent
     :refused(:number_taken) => verdict == :number_taken
-    :refused(:in_the_future) => verdict == :in_the_future
+    :refused(:wrong_clock) => verdict == :wrong_clock
     :refused(:try_later) => verdict is none
     :refused(:invalid) => false
   }
@@ -193,7 +193,7 @@ fn answer_play(id: PlayId, play: Play) -> Answer? {
     :new => :entered(standings_of(database.state(), id))
     :resent => :resent(standings_of(database.state(), id))
     :number_taken => :refused(:number_taken)
-    :in_the_future => :refused(:in_the_future)
+    :wrong_clock => :refused(:wrong_clock)
     none => :refused(:try_later)
   }
 }

@@ -7,7 +7,7 @@ with Fs, Disk, FileInfo, FileControl = FakeDisk.new()
 
 fn submit(venue: Venue, number: u64) -> Verdict? {
   rules = Rules { game: 1, difficulty: 1, continues: 0 }
-  play = Play { rules, score: 100, initials: "ANN", played_at: 0 }
+  play = Play { rules, score: 100, initials: "ANN", played_at: 1_700_000_000 }
   save_if_new(PlayId { venue, cabinet: 1, number }, play)
 }
 

@@ -45,7 +45,11 @@ pub State is saved_state.Stored {
 // How far a cabinet's clock may run ahead of the server's.
 const max_clock_lead = 5m
 
-pub type Verdict = new | resent | number_taken | in_the_future
+// No game was played on this service before 2020-01-01 00:00 UTC, so an earlier time is from a
+// clock that was reset. This isn't part of Play's type, since saved plays may have such times.
+const service_began = 1_577_836_800
+
+pub type Verdict = new | resent | number_taken | wrong_clock
 
 // The time isn't compared, since a cabinet whose clock was corrected may give the same play another
 // one. If it were told that the number is taken, it would enter the play again under a new number.
@@ -62,8 +66,10 @@ pub spec fn State.has_other_than(self, id: PlayId, play: Play) -> Bool {
   @plays.row(id) is not none and not @has_copy_of(id, play)
 }
 
-spec fn time_has_come(play: Play, now: Moment) -> Bool {
-  Moment.from_seconds(play.played_at) <= now + 5m and season_of(play.played_at).has_begun_by(now)
+spec fn has_possible_time(play: Play, now: Moment) -> Bool {
+  play.played_at >= 1_577_836_800
+    and Moment.from_seconds(play.played_at) <= now + 5m
+    and season_of(play.played_at).has_begun_by(now)
 }
 
 pub fn State.judge(self, id: PlayId, play: Play, now: Moment) -> Verdict {
@@ -71,22 +77,23 @@ pub fn State.judge(self, id: PlayId, play: Play, now: Moment) -> Verdict {
   claim (result is :resent) == @has_copy_of(id, play)
   claim (result is :number_taken) == @has_other_than(id, play)
 
-  // A play is new exactly when its number is unused and its time has come.
-  claim (result is :new) == (@plays.row(id) is none and time_has_come(play, now))
+  // A play is new exactly when its number is unused and its time is possible.
+  claim (result is :new) == (@plays.row(id) is none and has_possible_time(play, now))
 
   if @plays.get(id) is some(first) {
     return if is_resend(first, play) { :resent } else { :number_taken }
   }
 
-  if Moment.from_seconds(play.played_at) > now + max_clock_lead { return :in_the_future }
-  if season_of(play.played_at) > season_of(unix_time(now)) { return :in_the_future }
+  if play.played_at < service_began { return :wrong_clock }
+  if Moment.from_seconds(play.played_at) > now + max_clock_lead { return :wrong_clock }
+  if season_of(play.played_at) > season_of(unix_time(now)) { return :wrong_clock }
   :new
 }
 
 // Adds the play if it's new.
 pub fn State.enter(edit self, id: PlayId, play: Play, now: Moment) -> Verdict {
-  // A play is entered exactly when its number is unused and its time has come.
-  claim (result is :new) == ((old @plays).row(id) is none and time_has_come(play, now))
+  // A play is entered exactly when its number is unused and its time is possible.
+  claim (result is :new) == ((old @plays).row(id) is none and has_possible_time(play, now))
 
   // Nobody has played in a season that hasn't begun, whatever their cabinet's clock says.
   claim if result is :new { season_of(play.played_at).has_begun_by(now) }

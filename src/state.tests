@@ -6,7 +6,8 @@ import ./play { Rules }
 with Fs, Disk, FileInfo, FileControl = FakeDisk.new()
 
 fn play_with(score: Score, difficulty: u32 = 0) -> Play {
-  Play { rules: Rules { game: 1, difficulty, continues: 0 }, score, initials: "ANN", played_at: 0 }
+  rules = Rules { game: 1, difficulty, continues: 0 }
+  Play { rules, score, initials: "ANN", played_at: 1_700_000_000 }
 }
 
 fn save(id: PlayId, play: Play) -> Verdict {

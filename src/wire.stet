@@ -19,7 +19,7 @@ pub data Request { id: PlayId, play: Play? }
 
 pub table Refusal | code: u8 {
   number_taken    | 2
-  in_the_future   | 3
+  wrong_clock     | 3
   invalid         | 4
   try_later       | 5
 }
@@ -109,7 +109,7 @@ spec fn answer_bytes(answer: Answer) -> [u8] {
     :entered(standings) => [0] + standings_bytes(standings)
     :resent(standings) => [1] + standings_bytes(standings)
     :refused(:number_taken) => [2]
-    :refused(:in_the_future) => [3]
+    :refused(:wrong_clock) => [3]
     :refused(:invalid) => [4]
     :refused(:try_later) => [5]
   }

@@ -1,0 +1,2 @@
+
+2663260806 1410 5 2 1289

@@ -1,0 +1,1 @@
+®О	¬÷C3СЁЧt µ]љ†жBЭуЇZD®сиqъШqщ
