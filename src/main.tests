@@ -262,6 +262,25 @@ test "a play that its venue didn't sign gets no reply, and isn't entered" {
   })
 }
 
+test "the server doesn't start if two venues have one key, in whatever case" {
+  with_server(() => {
+    send_sigterm()
+    key = codec.hex(key_of(1))
+    first_lines = "1 {key}\n# The pier\n{venues_file([2])}"
+    write_file("venues.txt", "{first_lines}3 {key.upper_ascii()}\n")
+    since = checkpoint()
+    start([])
+    expect since.exit_codes() == [2] and since.output().is_empty()
+    expect since.log_lines() == ["error: venues.txt: line 4 has the same key as line 1"]
+
+    last_digit = if key.ends_with("0") { "1" } else { "0" }
+    write_file("venues.txt", "{first_lines}3 {key.upper_ascii().first_bytes(63)}{last_digit}\n")
+    start([])
+    expect send(Game { number: 1 }).status == :entered
+    expect send_bytes(signed_by(1, Game { number: 1, venue: 3 }.message())).is_empty()
+  })
+}
+
 test "no reply and no line of the log has a venue's key" {
   with_server(() => {
     since = checkpoint()
