@@ -6,7 +6,12 @@ import ./play { Venue }
 pub const signature_size = 32
 
 pub type Key { bytes: List<u8> } where bytes.size == 32
+
 pub type Venues { keys: Map<Venue, Key> }
+  // No venue holds another's key.
+  claim every venue, key in @keys {
+    every other, other_key in @keys { venue == other or key.bytes != other_key.bytes }
+  }
 
 // This doesn't quote the line, which may hold a key.
 pub data BadLine { number: Int, is_repeat: Bool = false }
