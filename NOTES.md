@@ -6,7 +6,7 @@
 - **Does a season ever close?** Not here. A play that's dated 2020 or later is taken however late it comes.
 - **Do continued games compete with each other?** Only if they bought the same number of continues.
 - **What's a milestone?** I took it to be a rank, such as the top 10, and not a round score.
-- **Who may send a score?** The spec doesn't say, and a UDP sender is easy to forge. So each venue has a key, and signs its plays. Nothing stops the venues file from giving two venues one key, and then each can sign for the other.
+- **Who may send a score?** The spec doesn't say, and a UDP sender is easy to forge. So each venue has a key, and signs its plays.
 - **Should a venue's share of a failing disk be limited?** It isn't, since the allowance for replies mustn't stop a play from being entered. So every copy of a play that isn't saved yet is tried on the disk. While writes fail, someone who replays such a request gets no more replies than the allowance, but can crowd out other venues' resends until the disk is mended. A limit on how many of a venue's plays may wait for the disk would stop that, but could delay a new play.
 - **How long are plays kept?** For good, and in memory. Once that's 75% full, every venue's new plays are told to try later until the server is given more. One venue at its limit adds about 100 MB a day, and a cheat's scores can't be removed. The alternatives are to drop old seasons, which breaks rule 5, or to keep the boards on disk.
 - **Can a cabinet lose count of its plays?** I assumed not. If one uses a number again for the same rules, score and initials, the new play is taken for a resend. A reply names only the number too, so a late one could be taken for the new play's. Putting the request's signature in the reply would settle that.
@@ -20,6 +20,7 @@
 6. The points that I'm told I need are enough, and one fewer wouldn't be.
 7. Nobody can enter a score for my venue without its key, or use the server to flood someone else.
 8. Someone who replays one venue's requests gets no more replies than its allowance, and spends nothing of another venue's.
+9. Nobody can enter a score for my venue with another venue's key.
 
 ## Other rules
 - A play is a resend if it has the venue, cabinet, number, rules, score and initials of one that's saved. Its time may differ, and the first that arrived decides the season.

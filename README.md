@@ -21,7 +21,7 @@ The last one prints the season, and then this for the venue and again for the wo
          3  CY        31,000
       3,500 more would reach rank 1
 
-Each line of the venues file has a venue's number and a key of 64 hex digits, and `#` begins a comment. Keep it secret. To add a venue or replace a key, edit it and restart the server. SIGTERM stops the server cleanly.
+Each line of the venues file has a venue's number and a key of 64 hex digits, and `#` begins a comment. Keep it secret. If two venues have one key, in either case of hex digits, the server names both lines and exits with code 2. To add a venue or replace a key, edit it and restart the server. SIGTERM stops the server cleanly.
 
 Plays are saved in the data folder before they're answered, and are also all kept in memory. With 2 million on one worldwide board, one core took about 8,000 new plays a second in 200 MB, and restarted in 3 seconds. Nothing removes old seasons or a cheat's scores.
 
@@ -44,6 +44,7 @@ These assume that the library's store works as it says. They're about requests t
 
 **Datagrams**
 - A datagram that's been received is only answered or entered if it has the request's layout below, padding included, and is signed with its own venue's key. Every such request is answered, unless its venue's allowance refuses the reply. Receiving it, and reading the keys from the venues file, are only tested.
+- No two venues that the server runs with have one key. That a file with such a pair is reported by its line numbers, and that any other good file is accepted, are only tested.
 - Each reply with any status but 0 spends one from its own venue's allowance, and a resend does so before its standing is worked out. Nothing but a request that the venue signed spends from it. It isn't asked until a valid play has had its chance to be entered, and never holds back a status 0.
 - Every bit of a request's fields is passed on, and status 4 is given exactly when one is out of range.
 - A reply has the layout below, and goes to the sender. There's at most one, which is smaller than the request. The key is used for its signature, which is all that's added to the answer. That its time comes from the server's clock is only tested.

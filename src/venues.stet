@@ -14,23 +14,35 @@ pub type Venues { keys: Map<Venue, Key> }
   }
 
 // This doesn't quote the line, which may hold a key.
-pub data BadLine { number: Int, is_repeat: Bool = false }
+pub data BadLine { number: Int, problem: Problem }
+pub type Problem = malformed | repeats_venue | has_key_of_line(Int)
 
 pub BadLine is Shown {
   fn text(self) -> LogLine {
-    if @is_repeat { return "line {@number} repeats a venue" }
-    "line {@number} isn't a venue's number and a key of 64 hex digits"
+    match @problem {
+      :malformed => "line {@number} isn't a venue's number and a key of 64 hex digits"
+      :repeats_venue => "line {@number} repeats a venue"
+      :has_key_of_line(first) => "line {@number} has the same key as line {first}"
+    }
   }
 }
 
 // Each line has a venue's number and its key, and `#` begins a comment.
 pub fn parse(text: Str) -> Venues {
-  var keys = Map<Venue, Key>()
+  var keys = Map<Venue, Key>(), line_of_key = Map<List<u8>, Int>()
   for index, line in text.lines() {
+    invariant every _, key in keys { line_of_key.has(key.bytes) }
+
+    number = index + 1
     (entry, _) = line.cut('#')
     if entry.is_blank() { continue }
-    (venue, key) = parse_entry(entry) else fail BadLine { number: index + 1 }
-    if keys.has(venue) { fail BadLine { number: index + 1, is_repeat: true } }
+    (venue, key) = parse_entry(entry) else fail BadLine { number, problem: :malformed }
+    if keys.has(venue) { fail BadLine { number, problem: :repeats_venue } }
+    if line_of_key.get(key.bytes) is some(first) {
+      fail BadLine { number, problem: :has_key_of_line(first) }
+    }
+
+    line_of_key[key.bytes] = number
     keys[venue] = key
   }
 
