@@ -23,7 +23,9 @@ The last one prints the season, and then this for the venue and again for the wo
 
 Each line of the venues file has a venue's number and a key of 64 hex digits, and `#` begins a comment. Keep it secret. If two venues have one key, in either case of hex digits, the server names both lines and exits with code 2. To add a venue or replace a key, edit it and restart the server. SIGTERM stops the server cleanly.
 
-Plays are saved in the data folder before they're answered, and are also all kept in memory. With 2 million on one worldwide board, one core took about 8,000 new plays a second in 200 MB, and restarted in 3 seconds. Nothing removes old seasons or a cheat's scores.
+Plays are saved in the data folder before they're answered, and are also all kept in memory. With 2 million on one worldwide board, one core took about 8,000 new plays a second in 200 MB, and restarted in 3 seconds. Nothing removes old seasons or a cheat's scores, and one venue at its limit adds about 100 MB a day.
+
+The server's memory limit is `STET_MEMORY`, as in `STET_MEMORY=2G`, or else its container's or machine's. Once the plays fill 75% of that, every venue's new plays get status 5, try later, and the log says that memory is full. No saved play is lost, and resends still get their standings. Each status 5 spends from its venue's allowance (below), so cabinets that keep trying may get no reply. To take new plays again, restart the server with more memory.
 
 ## What's proved
 These assume that the library's store works as it says. They're about requests that run to their end, and one that panics gets no reply.
@@ -101,6 +103,8 @@ Anything else gets no reply, and nor does an unknown venue or a wrong signature.
 | 3 | The cabinet's clock is wrong: the play's time is before 2020, over 5 minutes ahead of the server's, or in a season that hasn't begun | Corrects its clock and the play's time, and sends it again under the same number |
 | 4 | Its score, initials or time is out of range | Gives up |
 | 5 | Try later. It may or may not have been entered | Sends it again |
+
+A cabinet must never use a play number twice, even after a reset. If it does, and the new play has the same rules, score and initials, that's taken for a resend: it gets status 1 and the first play's standing, in the first play's season, and is never entered. Otherwise it gets status 2. A reply names only the number, so a late reply to the first play could also be taken for the new one's.
 
 A slow clock that reads 2020 or later can't be told from a late play. Its plays are entered in the season that it shows, and stay there.
 
