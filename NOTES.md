@@ -21,7 +21,7 @@
 - Each venue signs its plays with its own key.
 - Plays are kept for good, and in memory.
 - A cabinet must never use a play number twice.
-- A play is a resend if it has the venue, cabinet, number, rules, score and initials of one that's saved. Its time may differ, and the first that arrived decides the season.
+- A play is a resend if it has the venue, cabinet, number, rules, score and initials of one that's saved. Its time may differ, and the first that's entered decides the season.
 - A slow clock can put a play in an earlier season, back to 2020, and a fast one can put it in the next, if that has begun by the time it arrives.
 - No game was played on this service before 2020, so a new play that's dated earlier gets status 3 and isn't entered. Plays that were already saved with such dates stay on their boards, and their resends get status 1.
 - If several statuses fit a request, it gets the first of 4, 1, 2, 3 and 5.
