@@ -21,7 +21,7 @@ claim never uses server.answer_play except [server.handle]
 claim never uses Udp.reply except [server.handle]
 
 // Nothing else spends from a venue's allowance for replies.
-claim never uses rate.spend except [server.pay_for_reply, server.report_failure]
+claim never uses rate.Rates except [server.pay_for_reply, server.save_if_new]
 claim never uses server.pay_for_reply except [server.handle]
 
 data Options is cli.Cli {

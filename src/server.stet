@@ -261,6 +261,7 @@ fn save(id: PlayId, play: Play) -> Verdict? {
 fn report_failure(failure: error.Error) {
   // All senders share one allowance for this line, however many datagrams they send.
   claim before Log.line(_) { rate.spend(failure_reports, "", 1) returned true } except [rate.spend]
+  claim before rate.spend(limit, _, _) { identical(limit, failure_reports) }
 
   if rate.spend(failure_reports, "", 1) { Log.line("can't save a play: {failure}") }
 }
