@@ -1,7 +1,7 @@
 # Notes
 
 ## Open questions about the spec
-- **Should a venue's share of a failing disk be limited?** It isn't, since the allowance for replies mustn't stop a play from being entered. So every copy of a play that isn't saved yet is tried on the disk. While writes fail, someone who replays such a request gets no more replies than the allowance, but can crowd out other venues' resends until the disk is mended. A limit on how many of a venue's plays may wait for the disk would stop that, but could delay a new play.
+None.
 
 ## Rules that must always hold
 1. My rank is exactly one more than the number of higher scores on that board.
@@ -13,6 +13,9 @@
 7. Nobody can enter a score for my venue without its key, or use the server to flood someone else.
 8. Someone who replays one venue's requests gets no more replies than its allowance, and spends nothing of another venue's.
 9. Nobody can enter a score for my venue with another venue's key.
+10. On a board of players I appear exactly once, with my best, and my rank is one more than the number of players with a higher best.
+11. Paging through an unchanging board shows each row exactly once, with the rank that its standing gives.
+12. Reading tables changes no board, and can't be used to flood anyone or crowd out another venue.
 
 ## Other rules
 - A season is a calendar quarter in UTC, and never closes. A play's season goes by the time that its cabinet gives for the end of the game.
@@ -21,13 +24,16 @@
 - Each venue signs its plays with its own key.
 - Plays are kept for good, and in memory.
 - A cabinet must never use a play number twice.
-- A play is a resend if it has the venue, cabinet, number, rules, score and initials of one that's saved. Its time may differ, and the first that's entered decides the season.
+- A play is a resend if it has the venue, cabinet, number, rules, score and initials of one that's saved. Its time and its version may differ, and the first that's entered decides the season.
 - A slow clock can put a play in an earlier season, back to 2020, and a fast one can put it in the next, if that has begun by the time it arrives.
 - No game was played on this service before 2020, so a new play that's dated earlier gets status 3 and isn't entered. Plays that were already saved with such dates stay on their boards, and their resends get status 1.
 - If several statuses fit a request, it gets the first of 4, 1, 2, 3 and 5.
 - A resend gets the play's standing as it is now, which may be lower than in the first reply.
-- Every play is ranked, so one player may hold several places on a board.
-- Rivals with equal scores are on the board in the order that they were played.
+- Every play is ranked, so one player may hold several places on a board of plays.
+- A board's order is highest score, earliest time, and then lowest venue, cabinet and play number.
+- A player is one set of initials, byte for byte, at one venue, on any cabinet. Their best is their first play in the board's order, whenever it arrived, and even if it was saved before there were boards of players.
+- Every table reply spends from the venue's allowance, and nothing from its limit on new plays. Tables still work while plays can't be saved.
 - A venue may enter 10,000 new plays at once, and 10 a second after that. Any more are told to try later. Resends and plays that couldn't be saved don't count, except while they wait for the disk. A restart gives each venue its 10,000 again.
 - A venue's allowance for replies with any status but 0 is separate from that limit. It never stops a play from being entered, and never holds back a status 0. Only a request signed with the venue's key spends it, and a restart gives it back in full.
 - While plays can't be saved, the server logs why once a minute, however many are told to try later. The store adds its own lines for each write that the disk fails.
+- A venue's share of a failing disk is unlimited, so every copy of a play that isn't saved yet is tried on the disk.
