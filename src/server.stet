@@ -180,8 +180,8 @@ fn answer_play(id: PlayId, play: Play) -> Answer? {
     any standings_of(_, ranked) returned standings { ranked == id and identical(standings, shown) }
   }
 
-  claim before standings_of(state, _) {
-    last Database<State>.state returned saved and identical(state, saved.value)
+  claim before standings_of(plays, _) {
+    last Database<State>.state returned saved and identical(plays, saved.plays)
   }
 
   // A copy of a play pays before its standings are worked out, since they take most of the time.
@@ -190,8 +190,8 @@ fn answer_play(id: PlayId, play: Play) -> Answer? {
   verdict = save_if_new(id, play)
   if verdict != :new and not pay_for_reply(id.venue) { return none }
   match verdict {
-    :new => :entered(standings_of(database.state(), id))
-    :resent => :resent(standings_of(database.state(), id))
+    :new => :entered(standings_of(database.state().plays, id))
+    :resent => :resent(standings_of(database.state().plays, id))
     :number_taken => :refused(:number_taken)
     :wrong_clock => :refused(:wrong_clock)
     none => :refused(:try_later)

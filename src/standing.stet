@@ -1,7 +1,10 @@
 // Works out where a play stands on its boards.
 import ./board { Board, Season, are_comparable, local_board, season_of, world_board }
+import ./places {
+  Plays, board_size, count_above, plays_above, plays_from, plays_on, store_counts_right,
+  store_repeats_none, top_score,
+}
 import ./play { Initials, Play, PlayId, Score, Venue }
-import ./state { State }
 
 const rivals_each_side = 3
 
@@ -25,12 +28,12 @@ pub data Standings { season: Season, local: Standing, world: Standing }
 // A play's field is the plays that it competes with, and itself. These go by the saved plays alone,
 // and know nothing of boards or the index.
 
-spec fn world_field(state: State, mine: Play) -> [(PlayId, Play)] {
-  state.plays.entries().filter(((_, other)) => are_comparable(mine, other))
+spec fn world_field(plays: Plays, mine: Play) -> [(PlayId, Play)] {
+  plays.entries().filter(((_, other)) => are_comparable(mine, other))
 }
 
-spec fn local_field(state: State, venue: Venue, mine: Play) -> [(PlayId, Play)] {
-  state.plays.entries().filter(((id, other)) => are_comparable(mine, other) and id.venue == venue)
+spec fn local_field(plays: Plays, venue: Venue, mine: Play) -> [(PlayId, Play)] {
+  plays.entries().filter(((id, other)) => are_comparable(mine, other) and id.venue == venue)
 }
 
 // A rank is exactly one more than the number of higher scores.
@@ -125,107 +128,107 @@ spec fn Standing.has_rivals_in(self, field: [(PlayId, Play)], id: PlayId, score:
     and are_nearest_first(@behind, score)
 }
 
-proof fn boards_hold_the_fields(state: State, id: PlayId, play: Play) {
-  claim identical(state.plays_on(local_board(id, play)), local_field(state, id.venue, play))
-  claim identical(state.plays_on(world_board(play)), world_field(state, play))
+proof fn boards_hold_the_fields(plays: Plays, id: PlayId, play: Play) {
+  claim identical(plays_on(plays, local_board(id, play)), local_field(plays, id.venue, play))
+  claim identical(plays_on(plays, world_board(play)), world_field(plays, play))
 }
 
 // ## Ranks
 
 // The play has to have been entered. It's read from the state, since a resent copy may have another
 // time.
-pub fn standings_of(state: State, id: PlayId) -> Standings {
+pub fn standings_of(plays: Plays, id: PlayId) -> Standings {
   // The season is the saved play's.
-  claim state.plays.row(id) is some(saved) and result.season == season_of(saved.played_at)
+  claim plays.row(id) is some(saved) and result.season == season_of(saved.played_at)
 
   // The saved play is ranked among all the plays that are comparable with it, and no others.
-  claim if state.store_counts_right() and state.plays.row(id) is some(saved) {
-    result.local.is_ranked_in(local_field(state, id.venue, saved), saved.score)
-      and result.world.is_ranked_in(world_field(state, saved), saved.score)
+  claim if store_counts_right(plays) and plays.row(id) is some(saved) {
+    result.local.is_ranked_in(local_field(plays, id.venue, saved), saved.score)
+      and result.world.is_ranked_in(world_field(plays, saved), saved.score)
   }
 
   // Its rivals are the nearest of those plays.
-  claim if state.plays.row(id) is some(saved) {
-    result.local.has_rivals_in(local_field(state, id.venue, saved), id, saved.score)
-      and result.world.has_rivals_in(world_field(state, saved), id, saved.score)
+  claim if plays.row(id) is some(saved) {
+    result.local.has_rivals_in(local_field(plays, id.venue, saved), id, saved.score)
+      and result.world.has_rivals_in(world_field(plays, saved), id, saved.score)
   }
 
-  claim if state.store_repeats_none() and state.plays.row(id) is some(saved) {
-    are_enough_behind(result.local.behind, local_field(state, id.venue, saved), id, saved.score)
-      and are_enough_behind(result.world.behind, world_field(state, saved), id, saved.score)
+  claim if store_repeats_none(plays) and plays.row(id) is some(saved) {
+    are_enough_behind(result.local.behind, local_field(plays, id.venue, saved), id, saved.score)
+      and are_enough_behind(result.world.behind, world_field(plays, saved), id, saved.score)
   }
 
-  play = state.plays.get(id) else panic("the play has been entered")
-  proof boards_hold_the_fields(state, id, play)
+  play = plays.get(id) else panic("the play has been entered")
+  proof boards_hold_the_fields(plays, id, play)
   Standings {
     season: season_of(play.played_at),
-    local: standing_on(state, local_board(id, play), id, play.score),
-    world: standing_on(state, world_board(play), id, play.score),
+    local: standing_on(plays, local_board(id, play), id, play.score),
+    world: standing_on(plays, world_board(play), id, play.score),
   }
 }
 
-fn standing_on(state: State, board: Board, id: PlayId, score: Score) -> Standing {
-  claim if state.store_counts_right() { result.is_ranked_in(state.plays_on(board), score) }
-  claim result.has_rivals_in(state.plays_on(board), id, score)
-  claim if state.store_repeats_none() {
-    are_enough_behind(result.behind, state.plays_on(board), id, score)
+fn standing_on(plays: Plays, board: Board, id: PlayId, score: Score) -> Standing {
+  claim if store_counts_right(plays) { result.is_ranked_in(plays_on(plays, board), score) }
+  claim result.has_rivals_in(plays_on(plays, board), id, score)
+  claim if store_repeats_none(plays) {
+    are_enough_behind(result.behind, plays_on(plays, board), id, score)
   }
 
-  rank = rank_of(state, board, score)
+  rank = rank_of(plays, board, score)
   Standing {
     rank,
-    board_size: state.board_size(board),
-    milestone: next_milestone_rank(rank).map(goal => milestone_at(state, board, score, goal)),
-    ahead: rivals_ahead(state, board, score),
-    behind: rivals_behind(state, board, id, score),
+    board_size: board_size(plays, board),
+    milestone: next_milestone_rank(rank).map(goal => milestone_at(plays, board, score, goal)),
+    ahead: rivals_ahead(plays, board, score),
+    behind: rivals_behind(plays, board, id, score),
   }
 }
 
-fn rank_of(state: State, board: Board, score: Score) -> Size {
-  claim if state.store_counts_right() { result == rank_in(state.plays_on(board), score) }
+fn rank_of(plays: Plays, board: Board, score: Score) -> Size {
+  claim if store_counts_right(plays) { result == rank_in(plays_on(plays, board), score) }
 
-  1 + state.count_above(board, score)
+  1 + count_above(plays, board, score)
 }
 
 // ## Rivals
 
-fn rivals_ahead(state: State, board: Board, score: Score) -> Rivals {
-  claim are_nearest_ahead(result, state.plays_on(board), score)
+fn rivals_ahead(plays: Plays, board: Board, score: Score) -> Rivals {
+  claim are_nearest_ahead(result, plays_on(plays, board), score)
   claim are_nearest_first(result, score)
-  claim if state.store_counts_right() { are_ranked_in(result, state.plays_on(board)) }
+  claim if store_counts_right(plays) { are_ranked_in(result, plays_on(plays, board)) }
 
-  state.plays_above(board, score, rivals_each_side)
-    .map(((_, other)) => rival_of(state, board, score, other))
+  plays_above(plays, board, score, rivals_each_side)
+    .map(((_, other)) => rival_of(plays, board, score, other))
 }
 
-fn rivals_behind(state: State, board: Board, id: PlayId, score: Score) -> Rivals {
-  claim are_nearest_behind(result, state.plays_on(board), id, score)
-  claim if state.store_repeats_none() {
-    are_enough_behind(result, state.plays_on(board), id, score)
+fn rivals_behind(plays: Plays, board: Board, id: PlayId, score: Score) -> Rivals {
+  claim are_nearest_behind(result, plays_on(plays, board), id, score)
+  claim if store_repeats_none(plays) {
+    are_enough_behind(result, plays_on(plays, board), id, score)
   }
 
   claim are_nearest_first(result, score)
-  claim if state.store_counts_right() { are_ranked_in(result, state.plays_on(board)) }
+  claim if store_counts_right(plays) { are_ranked_in(result, plays_on(plays, board)) }
 
   // This takes one extra, since the play itself may be among them.
-  found = state.plays_from(board, score, rivals_each_side + 1)
+  found = plays_from(plays, board, score, rivals_each_side + 1)
   others = found.filter(((other_id, _)) => other_id != id)
-  prove if state.store_repeats_none() { found.all_distinct(row => row.0) } by {
-    unfold state.store_repeats_none()
+  prove if store_repeats_none(plays) { found.all_distinct(row => row.0) } by {
+    unfold store_repeats_none(plays)
   }
 
   prove if found.all_distinct(row => row.0) { others.size >= found.size - 1 }
-  others.first_items(rivals_each_side).map(((_, other)) => rival_of(state, board, score, other))
+  others.first_items(rivals_each_side).map(((_, other)) => rival_of(plays, board, score, other))
 }
 
-fn rival_of(state: State, board: Board, score: Score, other: Play) -> Rival {
+fn rival_of(plays: Plays, board: Board, score: Score, other: Play) -> Rival {
   claim result.shows(other, score)
-  claim if state.store_counts_right() { result.rank == rank_in(state.plays_on(board), other.score) }
+  claim if store_counts_right(plays) { result.rank == rank_in(plays_on(plays, board), other.score) }
 
   Rival {
     initials: other.initials,
     score: other.score,
-    rank: rank_of(state, board, other.score),
+    rank: rank_of(plays, board, other.score),
     points_to_pass: points_to_pass(score, other.score),
   }
 }
@@ -258,26 +261,26 @@ fn next_milestone_rank(rank: Size) -> Size? {
 
 // The store can count the scores above one, but can't find the score at a rank without walking to
 // it. So this searches by halves, between a score that falls short and one that's enough.
-fn milestone_at(state: State, board: Board, score: Score, goal: Size) -> Milestone {
-  require rank_of(state, board, score) > goal
+fn milestone_at(plays: Plays, board: Board, score: Score, goal: Size) -> Milestone {
+  require rank_of(plays, board, score) > goal
 
   // That many points reach the milestone, and one fewer doesn't.
   claim result.rank == goal
-  claim rank_of(state, board, score + result.points_needed) <= goal
-  claim rank_of(state, board, score + result.points_needed - 1) > goal
-  claim if state.store_counts_right() { result.is_just_reached(state.plays_on(board), score) }
+  claim rank_of(plays, board, score + result.points_needed) <= goal
+  claim rank_of(plays, board, score + result.points_needed - 1) > goal
+  claim if store_counts_right(plays) { result.is_just_reached(plays_on(plays, board), score) }
 
-  var short = score, enough = state.top_score(board) else panic("the play is on its board")
-  if enough <= short or rank_of(state, board, enough) > goal {
+  var short = score, enough = top_score(plays, board) else panic("the play is on its board")
+  if enough <= short or rank_of(plays, board, enough) > goal {
     panic("the top score reaches every milestone")
   }
 
   while enough - short > 1 {
     // The prover finds this by itself, but it's why the search ends on the exact score.
-    invariant rank_of(state, board, short) > goal and rank_of(state, board, enough) <= goal
+    invariant rank_of(plays, board, short) > goal and rank_of(plays, board, enough) <= goal
 
     middle = short + (enough - short) / 2
-    if rank_of(state, board, middle) <= goal { enough = middle } else { short = middle }
+    if rank_of(plays, board, middle) <= goal { enough = middle } else { short = middle }
   }
 
   Milestone { rank: goal, points_needed: enough - score }

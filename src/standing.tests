@@ -1,6 +1,7 @@
 // Compares the standings with a model that keeps a plain list of plays, and scans it.
 import random
 import ./play { Play, Rules, UnixTime, max_score }
+import ./state { State }
 
 // The times are either side of two changes of season.
 table When       | time: UnixTime | year: u16 | quarter: u8 {
@@ -72,7 +73,7 @@ fn expect_standings(state: State, games: [Game], mine: Game) {
       and game.when.quarter == mine.when.quarter
   })
 
-  standings = standings_of(state, mine.id)
+  standings = standings_of(state.plays, mine.id)
   expect standings.season.year == mine.when.year and standings.season.quarter == mine.when.quarter
   expect_standing(standings.world, world, mine)
   expect_standing(standings.local, world.filter(game => game.id.venue == mine.id.venue), mine)

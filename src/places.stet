@@ -1,0 +1,183 @@
+// A table of plays, and the boards that they make up.
+import server/store
+import ./board { Board, local_board, world_board }
+import ./play { Play, PlayId, Score, UnixTime }
+
+pub type Plays = store.Table<PlayId, Play, store.InMemory, PlayIndexes>
+
+// The store keeps an index as a counted search tree, so it counts a range without visiting it. A
+// board is one such range, with the highest score first, and then the earliest to set it.
+pub data PlayIndexes { places: store.Index<(Board, Int, UnixTime)> }
+
+pub PlayIndexes is store.Indexes<PlayId, Play> {
+  fn add_keys(edit self, id: PlayId, play: Play) {
+    // A play has one place on each of its two boards, and no other.
+    claim every place: Place {
+      @places.has(place)
+        == ((old @places).has(place)
+          or (place.0.has(id, play) and place.1 == -play.score and place.2 == play.played_at))
+    }
+
+    @places.add((local_board(id, play), -play.score, play.played_at))
+    @places.add((world_board(play), -play.score, play.played_at))
+  }
+}
+
+// ## A board's ranges in the index
+
+type Place = (Board, Int, UnixTime)
+type Places = store.Iter<PlayId, Play, store.InMemory, store.ByIndex<Place>>
+
+fn board_prefix(board: Board) -> store.Prefix<Place> {
+  claim every place: Place { result.covers(place) == (place.0 == board) }
+
+  board
+}
+
+fn score_prefix(board: Board, score: Score) -> store.Prefix<Place> {
+  claim every place: Place {
+    if place.0 == board { comes_before(place, result) == (place.1 < -score) }
+  } by {
+    higher_scores_come_first(board, score, place)
+  }
+
+  (board, -score)
+}
+
+spec fn comes_before(place: Place, prefix: store.Prefix<Place>) -> Bool { prefix.follows(place) }
+
+proof fn higher_scores_come_first(board: Board, score: Score, place: Place) {
+  claim if place.0 == board { comes_before(place, (board, -score)) == (place.1 < -score) }
+}
+
+fn places_on(plays: Plays, board: Board) -> Places {
+  // It has all of the board's plays, and no others.
+  claim if result.keys() returns ids {
+    every id: PlayId {
+      ids.has(id) == (plays.row(id) is some(play) and board.has(id, play))
+    }
+  }
+
+  plays.all_by(it => it.places).under(board_prefix(board))
+}
+
+fn places_above(plays: Plays, board: Board, score: Score) -> Places {
+  // It has all of the board's plays with a higher score, and no others.
+  claim if result.keys() returns ids {
+    every id: PlayId {
+      ids.has(id) == (plays.row(id) is some(play) and board.has(id, play) and play.score > score)
+    }
+  }
+
+  places_on(plays, board).before(score_prefix(board, score))
+}
+
+// ## Counting
+
+pub spec fn plays_on(plays: Plays, board: Board) -> [(PlayId, Play)] {
+  plays.entries().filter(((id, play)) => board.has(id, play))
+}
+
+// The store's count of each range is the number of plays in it. Its documentation says so, but it
+// makes no claim about counting an index. So the claims on ranks have this as their condition, and
+// state.tests tests it.
+pub spec fn store_counts_right(plays: Plays) -> Bool {
+  opaque
+  every board: Board {
+    (if places_on(plays, board) returns places { is_counted_right(plays, places) })
+      and every score: Score {
+        if places_above(plays, board, score) returns places { is_counted_right(plays, places) }
+      }
+  }
+}
+
+spec fn is_counted_right(plays: Plays, places: Places) -> Bool {
+  places.keys() returns _
+    and places.count() == plays.entries().count(((id, _)) => places.keys().has(id))
+}
+
+pub fn board_size(plays: Plays, board: Board) -> Size {
+  claim if store_counts_right(plays) { result == plays_on(plays, board).size }
+
+  places = places_on(plays, board)
+  prove if store_counts_right(plays) { is_counted_right(plays, places) } by {
+    unfold store_counts_right(plays)
+  }
+
+  places.count()
+}
+
+pub fn count_above(plays: Plays, board: Board, score: Score) -> Size {
+  claim if store_counts_right(plays) {
+    result == plays_on(plays, board).count(((_, play)) => play.score > score)
+  }
+
+  places = places_above(plays, board, score)
+  prove if store_counts_right(plays) { is_counted_right(plays, places) }
+  places.count()
+}
+
+// ## Finding plays
+
+// The nearest plays with a higher score, nearest first.
+pub fn plays_above(plays: Plays, board: Board, score: Score, limit: u8) -> List<(PlayId, Play)> {
+  claim every (id, play) in result {
+    plays.row(id) == play and board.has(id, play) and play.score > score
+  }
+
+  claim every j in 0..result.size {
+    every i in 0..j { result[i].1.score <= result[j].1.score }
+  }
+
+  // A play is only left out if the list is full, and it's no nearer than any in it.
+  claim every id: PlayId {
+    if plays.row(id) is some(play)
+        and board.has(id, play)
+        and play.score > score
+        and not result.map(row => row.0).has(id) {
+      result.size == limit and every (_, found) in result { found.score <= play.score }
+    }
+  }
+
+  places_above(plays, board, score).reversed().limit(limit).to_list()
+}
+
+// The first plays with this score or a lower one, in the board's order.
+pub fn plays_from(plays: Plays, board: Board, score: Score, limit: u8) -> List<(PlayId, Play)> {
+  claim every (id, play) in result {
+    plays.row(id) == play and board.has(id, play) and play.score <= score
+  }
+
+  claim every j in 0..result.size {
+    every i in 0..j { result[i].1.score >= result[j].1.score }
+  }
+
+  // A play is only left out if the list is full, and it's no nearer than any in it.
+  claim every id: PlayId {
+    if plays.row(id) is some(play)
+        and board.has(id, play)
+        and play.score <= score
+        and not result.map(row => row.0).has(id) {
+      result.size == limit and every (_, found) in result { found.score >= play.score }
+    }
+  }
+
+  places_on(plays, board).from(score_prefix(board, score)).limit(limit).to_list()
+}
+
+// A walk along a board meets each play once. Like `store_counts_right`, this is documented by the
+// store but not claimed, so it's a condition here, and state.tests tests it.
+pub spec fn store_repeats_none(plays: Plays) -> Bool {
+  opaque
+  every board: Board {
+    every score: Score {
+      every limit: u8 {
+        if plays_from(plays, board, score, limit) returns found { found.all_distinct(row => row.0) }
+      }
+    }
+  }
+}
+
+pub fn top_score(plays: Plays, board: Board) -> Score? {
+  places_on(plays, board).limit(1).values().first()?.score
+}
