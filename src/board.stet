@@ -35,6 +35,11 @@ pub fn world_board(play: Play) -> Board {
   Board { season: season_of(play.played_at), rules: play.rules, venue: every_venue }
 }
 
+// A board's order is highest score, earliest time, and then lowest venue, cabinet and play number.
+pub fn precedes(id: PlayId, play: Play, other_id: PlayId, other: Play) -> Bool {
+  (-play.score, play.played_at, id) < (-other.score, other.played_at, other_id)
+}
+
 // ## Who competes with whom
 
 pub spec fn are_comparable(play: Play, other: Play) -> Bool {

@@ -5,6 +5,7 @@ import ./places {
   store_repeats_none, top_score,
 }
 import ./play { Initials, Play, PlayId, Score, Venue }
+import ./state { State }
 
 const rivals_each_side = 3
 
@@ -22,7 +23,14 @@ pub data Standing {
   behind: Rivals,         // those with the same score or a lower one, nearest first
 }
 
-pub data Standings { season: Season, local: Standing, world: Standing }
+pub data PersonalBest { score: Score, is_this_play: Bool }
+
+pub data Standings {
+  season: Season,
+  best: PersonalBest? = none,  // what's ranked, if these are on the boards of players
+  local: Standing,
+  world: Standing,
+}
 
 // ## What a standing has to say
 // A play's field is the plays that it competes with, and itself. These go by the saved plays alone,
@@ -164,6 +172,16 @@ pub fn standings_of(plays: Plays, id: PlayId) -> Standings {
     season: season_of(play.played_at),
     local: standing_on(plays, local_board(id, play), id, play.score),
     world: standing_on(plays, world_board(play), id, play.score),
+  }
+}
+
+// The standings of the best of whoever made this play, which has to have been entered.
+pub fn player_standings_of(state: State, id: PlayId) -> Standings {
+  play = state.plays.get(id) else panic("the play has been entered")
+  (best_id, best) = state.bests.of_player(id, play) else panic("every player has a best")
+  Standings {
+    ..standings_of(state.bests.plays, best_id),
+    best: PersonalBest { score: best.score, is_this_play: best_id == id },
   }
 }
 

@@ -18,11 +18,11 @@ table Variant | game: u32 | difficulty: u32 | continues: u16 {
   continued   | 1         | 1               | 1
 }
 
-data Game { id: PlayId, score: Score, when: When, variant: Variant }
+data Game { id: PlayId, player: u16, score: Score, when: When, variant: Variant }
 
 const long_after = Moment.from_seconds(2_000_000_000)
 
-fn Game.initials(self) -> Text { "{(@id.number % 1000).zero_pad(3)}" }
+fn Game.initials(self) -> Text { "{(@player % 1000).zero_pad(3)}" }
 
 fn Game.play(self) -> Play {
   rules = Rules {
@@ -32,6 +32,23 @@ fn Game.play(self) -> Play {
   }
 
   Play { rules, score: @score, initials: @initials(), played_at: @when.time }
+}
+
+fn in_order(games: [Game]) -> List<Game> {
+  games.sorted_by(it => (-it.score, it.when.time, it.id.venue, it.id.cabinet, it.id.number))
+}
+
+fn Game.is_by_player_of(self, other: Game) -> Bool {
+  @id.venue == other.id.venue and @player % 1000 == other.player % 1000
+}
+
+fn model_bests(board: [Game]) -> List<Game> {
+  var bests = List<Game>()
+  for game in in_order(board) {
+    if not bests.any(best => best.is_by_player_of(game)) { bests.push(game) }
+  }
+
+  bests
 }
 
 fn model_rank(board: [Game], score: Int) -> Int { 1 + board.count(game => game.score > score) }
@@ -57,13 +74,17 @@ fn expect_standing(standing: Standing, board: [Game], mine: Game) {
   expect standing.board_size == board.size
   expect standing.milestone == model_milestone(board, mine)
 
-  others = board
-    .filter(game => game.id != mine.id)
-    .sorted_by(game => (-game.score, game.when.time, game.id))
+  others = in_order(board.filter(game => game.id != mine.id))
   ahead = others.filter(game => game.score > mine.score).reversed()
   behind = others.filter(game => game.score <= mine.score)
   expect standing.ahead == ahead.first_items(3).map(game => model_rival(board, mine, game))
   expect standing.behind == behind.first_items(3).map(game => model_rival(board, mine, game))
+}
+
+fn expect_both_boards(standings: Standings, world: [Game], mine: Game) {
+  expect standings.season.year == mine.when.year and standings.season.quarter == mine.when.quarter
+  expect_standing(standings.world, world, mine)
+  expect_standing(standings.local, world.filter(game => game.id.venue == mine.id.venue), mine)
 }
 
 fn expect_standings(state: State, games: [Game], mine: Game) {
@@ -74,9 +95,14 @@ fn expect_standings(state: State, games: [Game], mine: Game) {
   })
 
   standings = standings_of(state.plays, mine.id)
-  expect standings.season.year == mine.when.year and standings.season.quarter == mine.when.quarter
-  expect_standing(standings.world, world, mine)
-  expect_standing(standings.local, world.filter(game => game.id.venue == mine.id.venue), mine)
+  expect standings.best is none
+  expect_both_boards(standings, world, mine)
+
+  bests = model_bests(world)
+  best = bests.first_where(game => game.is_by_player_of(mine)) else panic("it's on the board")
+  as_player = player_standings_of(state, mine.id)
+  expect as_player.best == PersonalBest { score: best.score, is_this_play: best.id == mine.id }
+  expect_both_boards(as_player, bests, best)
 }
 
 // Checks each game as it's entered, and again at the end.
@@ -101,8 +127,14 @@ test "standings agree with the model on crowded boards" {
 
   // The narrow ranges are full of ties, and the last is at the highest score there can be.
   (lowest, spread) = each((0, 1), (0, 12), (0, 100_000), (0, max_score + 1), (max_score - 5, 6))
-  sent = List.filled_by(400, _ => Game {
-    id: PlayId { venue: u32(1 + rng.below(2)), cabinet: 1, number: u64(rng.below(600)) },
+  players = each(12, 1000)
+  sent = List.filled_by(400, i => Game {
+    id: PlayId {
+      venue: u32(1 + rng.below(2)),
+      cabinet: u32(rng.below(2)),
+      number: u64(rng.below(300)),
+    },
+    player: u16(i % players),
     score: lowest + rng.below(spread),
     when: When.all[rng.below(1 + rng.below(4))],
     variant: Variant.all[rng.below(1 + rng.below(4))],

@@ -1,11 +1,15 @@
 // The saved plays, and the one way to add to them.
 import server/saved_state
 import server/store
+import ./bests { Bests }
 import ./board { season_of }
 import ./places { Plays }
 import ./play { Play, PlayId, unix_time }
 
-pub type State { pub readonly plays: Plays = store.Table() }
+pub type State {
+  pub readonly plays: Plays = store.Table(),
+  pub readonly bests: Bests = Bests.new(),
+}
 
 pub State is store.Tables
 
@@ -94,6 +98,10 @@ pub fn State.enter(edit self, id: PlayId, play: Play, now: Moment) -> Verdict {
   claim (result is :number_taken) == (old self).has_other_than(id, play)
 
   verdict = @judge(id, play, now)
-  if verdict is :new { @plays.insert(id, play) }
+  if verdict is :new {
+    @plays.insert(id, play)
+    @bests.offer(id, play)
+  }
+
   verdict
 }
