@@ -12,10 +12,12 @@ import server/rate
 import server/saved_state
 import ./server
 import ./state { database }
+import ./upgrade
 import ./venues { Venues }
 
 // Nothing is saved or answered except by these functions, whose claims say what and when.
-claim never uses saved_state.Database.change except [server.save_if_new]
+claim never uses saved_state.Database.change except [server.save_if_new, upgrade.find_missing_bests]
+claim never uses upgrade.find_missing_bests except [upgrade_data]
 claim never uses server.save_if_new except [server.answer_play]
 claim never uses server.answer_play except [server.handle]
 claim never uses Udp.reply except [server.handle]
@@ -32,6 +34,13 @@ data Options is cli.Cli {
 
 fn read_venues(file: cli.File) -> Venues {
   venues.parse(io.read_text(file.path())) catch e { fail config.exit_error(2, "{file}: {e}") }
+}
+
+// No request is read until this is done, or a player could be shown the wrong best.
+fn upgrade_data() {
+  upgrade.find_missing_bests() catch e {
+    fail config.exit_error(1, "can't save the bests of the plays that are already saved: {e}")
+  }
 }
 
 fn serve_until_stopped(address: net.Address, known_venues: Venues) -> u8 {
@@ -57,6 +66,9 @@ fn main() -> u8 {
   known_venues = read_venues(options.venues)
   data: Path = options.data?.path() else "data"
   with saved_state.Store = database.open_in(data, saved_state.Options {}) {
-    database.upkeep().run(() => serve_until_stopped(options.listen, known_venues))
+    database.upkeep().run(() => {
+      upgrade_data()
+      serve_until_stopped(options.listen, known_venues)
+    })
   }
 }

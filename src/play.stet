@@ -18,6 +18,8 @@ pub fn unix_time(now: Moment) -> UnixTime {
 pub data PlayId { venue: Venue, cabinet: u32, number: u64 }
 pub PlayId is Ordered
 
+pub const lowest_id = PlayId { venue: 1, cabinet: 0, number: 0 }
+
 // Two scores are comparable only if all of these match. Each game packs its difficulty settings
 // into `difficulty` in its own way, and the server only compares them.
 pub data Rules { game: u32, difficulty: u32, continues: u16 }

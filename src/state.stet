@@ -4,11 +4,14 @@ import server/store
 import ./bests { Bests }
 import ./board { season_of }
 import ./places { Plays }
-import ./play { Play, PlayId, unix_time }
+import ./play { Play, PlayId, lowest_id, unix_time }
 
 pub type State {
   pub readonly plays: Plays = store.Table(),
   pub readonly bests: Bests = Bests.new(),
+
+  // Earlier builds kept no bests. The plays from this id on have yet to be offered to them.
+  next_to_offer: PlayId? = lowest_id,
 }
 
 pub State is store.Tables
@@ -104,4 +107,14 @@ pub fn State.enter(edit self, id: PlayId, play: Play, now: Moment) -> Verdict {
   }
 
   verdict
+}
+
+// ## Plays from earlier builds
+
+pub fn State.has_all_bests(self) -> Bool { @next_to_offer is none }
+
+pub fn State.offer_next_play(edit self) {
+  id = @next_to_offer else return
+  if @plays.get(id) is some(play) { @bests.offer(id, play) }
+  @next_to_offer = @plays.all().after(id).limit(1).keys().first()
 }
