@@ -35,6 +35,9 @@ pub fn world_board(play: Play) -> Board {
   Board { season: season_of(play.played_at), rules: play.rules, venue: every_venue }
 }
 
+// Beside every board of plays is a board of players, which has just the best play of each.
+pub type Ranking = plays | players
+
 // A board's order is highest score, earliest time, and then lowest venue, cabinet and play number.
 pub fn precedes(id: PlayId, play: Play, other_id: PlayId, other: Play) -> Bool {
   (-play.score, play.played_at, id) < (-other.score, other.played_at, other_id)

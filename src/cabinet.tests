@@ -16,6 +16,7 @@ pub data Game {
   game: u32 = 7,
   difficulty: u32 = 2,
   continues: u16 = 0,
+  version: u8 = 1,
 }
 
 // These are in the order of their codes.
@@ -31,12 +32,13 @@ pub data Standing {
   behind: List<Rival>,
 }
 
-pub data Standings { season: Text, local: Standing, world: Standing }
+// `best` is the player's best score, and the byte that says whether it's this play's.
+pub data Standings { season: Text, best: (u64, u8)?, local: Standing, world: Standing }
 pub data Reply { server_time: u64, status: Status, standings: Standings? }
 
 // Such as "2027-Q1, 1 of 2 here, 3 of 9 worldwide".
 pub fn Reply.ranks(self) -> Text {
-  Standings { season, local, world } = @standings else return @status.name
+  Standings { season, local, world, .. } = @standings else return @status.name
   "{season}, {local.rank} of {local.board_size} here, {world.rank} of {world.board_size} worldwide"
 }
 
@@ -53,7 +55,7 @@ pub fn signed_by(venue: u32, message: [u8]) -> List<u8> {
 pub fn Game.datagram(self) -> List<u8> { signed_by(@venue, @message()) }
 
 pub fn Game.message(self) -> List<u8> {
-  var out = concat(["PLAY\x01", @id_bytes()])
+  var out = concat(["PLAY", [@version], @id_bytes()])
   out.put_be64(@played_at)
   out.put_be32(@game)
   out.put_be32(@difficulty)
@@ -73,17 +75,18 @@ fn Game.read_reply(self, bytes: [u8]) -> Reply {
   expect bytes == signed_by(@venue, message)
 
   var fields = cursor.new(message)
-  expect fields.bytes(5) == "RANK\x01" and fields.bytes(16) == @id_bytes()
+  expect fields.bytes(4) == "RANK" and fields.u8() == @version and fields.bytes(16) == @id_bytes()
   server_time = fields.be64()
   status = Status.all[fields.u8()]
-  standings = if status is :entered | :resent { some(read_standings(edit fields)) } else { none }
+  standings = if status is :entered | :resent { some(@read_standings(edit fields)) } else { none }
   expect fields.is_at_end()
   Reply { server_time, status, standings }
 }
 
-fn read_standings(edit fields: cursor.Cursor) -> Standings {
+fn Game.read_standings(self, edit fields: cursor.Cursor) -> Standings {
   season = "{fields.be16()}-Q{fields.u8()}"
-  Standings { season, local: read_standing(edit fields), world: read_standing(edit fields) }
+  best = if @version == 2 { some((fields.be64(), fields.u8())) } else { none }
+  Standings { season, best, local: read_standing(edit fields), world: read_standing(edit fields) }
 }
 
 fn read_standing(edit fields: cursor.Cursor) -> Standing {

@@ -6,7 +6,8 @@ import server/scenarios {
   wait, write_file,
 }
 import ./cabinet {
-  Game, Reply, Rival, key_of, scene_start, send, send_bytes, signed_by, try_send, venues_file,
+  Game, Reply, Rival, Standings, Status, key_of, scene_start, send, send_bytes, signed_by, try_send,
+  venues_file,
 }
 
 with scenarios
@@ -193,12 +194,10 @@ const data_from_1970 = embed "../test/data_from_1970/"
 
 test "a play that was saved with a date before 2020 stays as it is" {
   with_server(() => {
-    send_sigterm()
-    for (name, bytes) in data_from_1970 { write_file("old/{name}", bytes) }
-
-    start(["--listen", "127.0.0.1:8090", "--venues", "venues.txt", "--data", "old"])
+    start_on(data_from_1970)
     reply = send(Game { number: 1, played_at: each(600, scene_start) })
     expect reply.status == :resent and reply.ranks() == "1970-Q1, 1 of 1 here, 1 of 1 worldwide"
+    expect send(Game { number: 1, version: 2 }).ranks() == "1970-Q1, 1 of 1 here, 1 of 1 worldwide"
     expect send(Game { number: 2, played_at: 600 }).status == :wrong_clock
     expect send(Game { number: 2 }).ranks() == "2027-Q1, 1 of 1 here, 1 of 1 worldwide"
   })
@@ -229,7 +228,7 @@ test "a datagram that isn't a request gets no reply" {
     expect send_bytes(signed_by(1, message + [0])).is_empty()
     expect send_bytes(signed_by(1, message) + [0]).is_empty()
     expect send_bytes(signed_by(1, concat(["RANK", message[4..]]))).is_empty()
-    expect send_bytes(signed_by(1, concat(["PLAY\x02", message[5..]]))).is_empty()
+    expect send_bytes(signed_by(1, concat(["PLAY\x03", message[5..]]))).is_empty()
     expect send_bytes(Game { number: 1, venue: 0 }.datagram()).is_empty()
     expect send(Game { number: 1 }).status == :entered
   })
@@ -302,6 +301,111 @@ test "no reply and no line of the log has a venue's key" {
     for key in [key_of(1), key_of(2)] {
       expect not shown.contains(key) and not shown.contains(codec.hex(key))
     }
+  })
+}
+
+// ## Boards of players
+
+// Each is dated a second after the one with the number before.
+fn game_by(number: u64, initials: Str, score: u64) -> Game {
+  Game { number, initials, score, version: 2, played_at: 1_799_000_000 + number }
+}
+
+fn send_first_six() {
+  for game in [
+    game_by(1, "ACE", 900),
+    game_by(2, "ACE", 800),
+    game_by(3, "ACE", 700),
+    game_by(4, "BOB", 600),
+    game_by(5, "CAT", 600),
+    Game { ..game_by(6, "ACE", 650), venue: 2 },
+  ] {
+    expect send(Game { ..game, version: 1 }).status == :entered
+  }
+}
+
+fn standings_for(game: Game, status: Status) -> Standings {
+  reply = send(game)
+  expect reply.status == status
+  reply.standings else panic("it was refused")
+}
+
+// Such as "best 900 (1), 1 of 4, 2 of 5", with the byte that says whether it's this play's.
+fn summary(standings: Standings) -> Text {
+  (score, byte) = standings.best else panic("it isn't a player's standing")
+  ranks = [standings.local, standings.world].map(it => "{it.rank} of {it.board_size}")
+  "best {score} ({byte}), {ranks.join(", ")}"
+}
+
+test "a play in version 2 is ranked among players, and its copy in version 1 among plays" {
+  with_server(() => {
+    send_first_six()
+    game = game_by(7, "DEE", 500)
+    dee = standings_for(game, :entered)
+    expect summary(dee) == "best 500 (1), 4 of 4, 5 of 5" and dee.local.milestone == (3, 100)
+    expect describe(dee.local.ahead) == "#2 CAT 600 +101, #2 BOB 600 +101, #1 ACE 900 +401"
+
+    reply = send(Game { ..game, version: 1 })
+    expect reply.status == :resent and reply.ranks() == "2027-Q1, 6 of 6 here, 7 of 7 worldwide"
+  })
+}
+
+test "a player's standing is that of their best, on any cabinet, as it is now" {
+  with_server(() => {
+    send_first_six()
+    _ = send(game_by(7, "DEE", 500))
+
+    ace = standings_for(Game { ..game_by(8, "ACE", 100), cabinet: 2 }, :entered)
+    expect summary(ace) == "best 900 (0), 1 of 4, 1 of 5"
+    expect describe(ace.local.behind) == "#2 BOB 600 +0, #2 CAT 600 +0, #4 DEE 500 +0"
+    expect describe(ace.world.behind) == "#2 ACE 650 +0, #3 BOB 600 +0, #3 CAT 600 +0"
+
+    expect standings_for(game_by(9, "BOB", 600), :entered).best == (600, 0)
+
+    dee = standings_for(game_by(10, "DEE", 650), :entered)
+    expect summary(dee) == "best 650 (1), 2 of 4, 2 of 5" and dee.local.milestone == (1, 250)
+    expect standings_for(game_by(7, "DEE", 500), :resent) == Standings { ..dee, best: (650, 0) }
+  })
+}
+
+test "initials that differ in case or spacing are different players" {
+  with_server(() => {
+    for at, initials in ["AB ", " AB", "A B", "ab ", "   "] {
+      standings = standings_for(game_by(u64(at), initials, 100), :entered)
+      expect summary(standings) == "best 100 (1), 1 of {at + 1}, 1 of {at + 1}"
+    }
+  })
+}
+
+test "a play in version 2 is refused just as in version 1, and is then nobody's best" {
+  with_server(() => {
+    first = game_by(1, "ACE", 100)
+    _ = send(first)
+    better = game_by(2, "ACE", 900)
+    expect send(Game { ..better, number: 1 }).status == :number_taken
+    expect send(Game { ..better, played_at: 600 }).status == :wrong_clock
+    expect send(Game { ..better, score: u64.max_value() }).status == :invalid
+    set_disk_fault(:full)
+    expect send(better).status == :try_later
+    expect standings_for(first, :resent).best == (100, 1)
+  })
+}
+
+// A build that kept no bests wrote this. It has the first six plays, and DEE's 500.
+const data_without_bests = embed "../test/data_without_bests/"
+
+fn start_on(data: [(Str, [u8])]) {
+  send_sigterm()
+  for (name, bytes) in data { write_file("old/{name}", bytes) }
+
+  start(["--listen", "127.0.0.1:8090", "--venues", "venues.txt", "--data", "old"])
+}
+
+test "plays that were saved before there were boards of players count" {
+  with_server(() => {
+    start_on(data_without_bests)
+    expect summary(standings_for(game_by(7, "DEE", 500), :resent)) == "best 500 (1), 4 of 4, 5 of 5"
+    expect summary(standings_for(game_by(8, "ACE", 1), :entered)) == "best 900 (0), 1 of 4, 1 of 5"
   })
 }
 
@@ -592,6 +696,15 @@ test "cabinets that finish together are all ranked" {
   })
 }
 
+test "a player who finishes on several cabinets together has one best" {
+  with_server(() => {
+    games = List.filled_by(3, i => Game { ..game_by(1, "ACE", u64(min(i, 1))), cabinet: u32(i) })
+    replies = simulate(only: [], () => tasks.map(games, game => send(game, "at {game.cabinet}")))
+    expect replies.all(reply => reply.ranks() == "2027-Q1, 1 of 1 here, 1 of 1 worldwide")
+    expect games.filter_map(game => standings_for(game, :resent).best) == [(1, 0), (1, 1), (1, 0)]
+  })
+}
+
 test "the boards survive a power failure" {
   with_server(() => {
     _ = send(Game { number: 1, score: 900, venue: 2 })
@@ -675,5 +788,18 @@ test "whatever fails, a play that got its standing is kept, and none is entered 
     reply = send(game)
     expect reply.ranks() == "2027-Q1, 2 of 2 here, 2 of 2 worldwide"
     if replies.any(first => first?.standings is not none) { expect reply.status == :resent }
+  })
+}
+
+test "whatever fails, a play is saved together with its player's new best" {
+  with_server(() => {
+    first = game_by(1, "ACE", 500)
+    _ = send(first)
+    _ = simulate(() => try_send(game_by(2, "ACE", 900)))
+
+    power_loss()
+    start([])
+    best = if stored_rows("plays").size == 2 { "900 (0)" } else { "500 (1)" }
+    expect summary(standings_for(first, :resent)) == "best {best}, 1 of 1, 1 of 1"
   })
 }

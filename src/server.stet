@@ -5,8 +5,9 @@ import tasks
 import server/rate
 import server/rules
 import server/saved_state { Database }
+import ./board { Ranking }
 import ./play { Play, PlayId, Venue, unix_time }
-import ./standing { standings_of }
+import ./standing { standings_among }
 import ./state { database, State, Verdict }
 import ./venues { Key, Venues }
 import ./wire { Answer }
@@ -78,7 +79,7 @@ spec fn has_paid_for_reply(venue: Venue) -> Bool {
 
 fn handle(socket: net.Socket, venues: Venues, datagram: Datagram) {
   // Nothing is saved or sent unless the datagram is a request that its own venue signed.
-  claim before answer_play(_, _) { is_signed_request(datagram.bytes, venues) }
+  claim before answer_play(_, _, _) { is_signed_request(datagram.bytes, venues) }
   claim before Udp.reply(_, _, _) { is_signed_request(datagram.bytes, venues) }
 
   // Every such request is answered, unless its venue's allowance is spent. Any valid play in it is
@@ -87,12 +88,15 @@ fn handle(socket: net.Socket, venues: Venues, datagram: Datagram) {
     Udp.reply called or pay_for_reply returned false
   }
 
-  claim before answer_play(id, play) {
-    wire.has_id(datagram.bytes, id) and wire.has_play(datagram.bytes, play)
+  claim before answer_play(id, play, ranking) {
+    wire.has_id(datagram.bytes, id)
+      and wire.has_play(datagram.bytes, play)
+      and wire.has_ranking(datagram.bytes, ranking)
   }
 
-  claim before wire.encode_reply(id, _, answer) {
-    wire.has_id(datagram.bytes, id)
+  claim before wire.encode_reply(answered, _, answer) {
+    wire.has_id(datagram.bytes, answered.id)
+      and wire.has_ranking(datagram.bytes, answered.ranking)
       and if answer is :refused(:invalid) {
         every play: Play { not wire.has_play(datagram.bytes, play) }
       } else {
@@ -101,8 +105,8 @@ fn handle(socket: net.Socket, venues: Venues, datagram: Datagram) {
   }
 
   // Any reply but status 0 is paid for from its own venue's allowance.
-  claim before wire.encode_reply(id, _, answer) {
-    answer is :entered(_) or has_paid_for_reply(id.venue)
+  claim before wire.encode_reply(answered, _, answer) {
+    answer is :entered(_) or has_paid_for_reply(answered.id.venue)
   }
 
   // Only a request that a venue signed spends from its allowance, and only once.
@@ -121,8 +125,8 @@ fn handle(socket: net.Socket, venues: Venues, datagram: Datagram) {
   // The sender gets that answer and its signature. So a key affects nothing else in a reply.
   claim before Udp.reply(_, peer, reply) {
     identical(peer, datagram.sender)
-      and last wire.encode_reply(id, _, _) returned message
-      and venues.listed_key(id.venue) is some(key)
+      and last wire.encode_reply(answered, _, _) returned message
+      and venues.listed_key(answered.id.venue) is some(key)
       and reply == message + key.signature_of(message)
   }
 
@@ -135,14 +139,15 @@ fn handle(socket: net.Socket, venues: Venues, datagram: Datagram) {
   if not key.has_signed(datagram.bytes) { return }
 
   answer: Answer = if request.play is some(play) {
-    tasks.uncanceled(save_time_limit, () => answer_play(request.id, play)) else return
+    tasks.uncanceled(save_time_limit, () => answer_play(request.id, play, request.ranking))
+      else return
   } else {
     if not pay_for_reply(request.id.venue) { return }
     :refused(:invalid)
   }
 
   now = unix_time(Clock.now())
-  signed_reply = key.sign(wire.encode_reply(request.id, now, answer))
+  signed_reply = key.sign(wire.encode_reply(request, now, answer))
 
   // A reply that can't be sent is like one that's lost: the cabinet asks again.
   _ = tasks.uncanceled(reply_time_limit, () => Udp.reply(socket, datagram.sender, signed_reply))
@@ -168,30 +173,35 @@ spec fn reports(answer: Answer, verdict: Verdict?) -> Bool {
 }
 
 // Returns none if the play gets no reply.
-fn answer_play(id: PlayId, play: Play) -> Answer? {
+fn answer_play(id: PlayId, play: Play, ranking: Ranking) -> Answer? {
   // The status is the verdict on this play.
   claim save_if_new.calls.size == 1
   claim any save_if_new(saved_id, saved) returned verdict {
     saved_id == id and saved == play and if result is some(answer) { reports(answer, verdict) }
   }
 
-  // The standings are this play's, and are read from the saved state.
+  // The standings are this play's, on the boards that it asked for, and are read from the saved
+  // state.
   claim if result is some(:entered(shown) | :resent(shown)) {
-    any standings_of(_, ranked) returned standings { ranked == id and identical(standings, shown) }
+    any standings_among(_, among, ranked) returned standings {
+      among == ranking and ranked == id and identical(standings, shown)
+    }
   }
 
-  claim before standings_of(plays, _) {
-    last Database<State>.state returned saved and identical(plays, saved.plays)
+  claim before standings_among(state, _, _) {
+    last Database<State>.state returned saved and identical(state, saved.value)
   }
 
   // A copy of a play pays before its standings are worked out, since they take most of the time.
-  claim before standings_of(_, _) { save_if_new returned :new or has_paid_for_reply(id.venue) }
+  claim before standings_among(_, _, _) {
+    save_if_new returned :new or has_paid_for_reply(id.venue)
+  }
 
   verdict = save_if_new(id, play)
   if verdict != :new and not pay_for_reply(id.venue) { return none }
   match verdict {
-    :new => :entered(standings_of(database.state().plays, id))
-    :resent => :resent(standings_of(database.state().plays, id))
+    :new => :entered(standings_among(database.state(), ranking, id))
+    :resent => :resent(standings_among(database.state(), ranking, id))
     :number_taken => :refused(:number_taken)
     :wrong_clock => :refused(:wrong_clock)
     none => :refused(:try_later)

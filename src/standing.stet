@@ -1,5 +1,5 @@
 // Works out where a play stands on its boards.
-import ./board { Board, Season, are_comparable, local_board, season_of, world_board }
+import ./board { Board, Ranking, Season, are_comparable, local_board, season_of, world_board }
 import ./places {
   Plays, board_size, count_above, plays_above, plays_from, plays_on, store_counts_right,
   store_repeats_none, top_score,
@@ -143,9 +143,16 @@ proof fn boards_hold_the_fields(plays: Plays, id: PlayId, play: Play) {
 
 // ## Ranks
 
+pub fn standings_among(state: State, ranking: Ranking, id: PlayId) -> Standings {
+  match ranking {
+    :plays => standings_of(state.plays, id)
+    :players => player_standings_of(state, id)
+  }
+}
+
 // The play has to have been entered. It's read from the state, since a resent copy may have another
 // time.
-pub fn standings_of(plays: Plays, id: PlayId) -> Standings {
+fn standings_of(plays: Plays, id: PlayId) -> Standings {
   // The season is the saved play's.
   claim plays.row(id) is some(saved) and result.season == season_of(saved.played_at)
 
@@ -176,7 +183,7 @@ pub fn standings_of(plays: Plays, id: PlayId) -> Standings {
 }
 
 // The standings of the best of whoever made this play, which has to have been entered.
-pub fn player_standings_of(state: State, id: PlayId) -> Standings {
+fn player_standings_of(state: State, id: PlayId) -> Standings {
   play = state.plays.get(id) else panic("the play has been entered")
   (best_id, best) = state.bests.of_player(id, play) else panic("every player has a best")
   Standings {

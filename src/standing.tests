@@ -94,13 +94,13 @@ fn expect_standings(state: State, games: [Game], mine: Game) {
       and game.when.quarter == mine.when.quarter
   })
 
-  standings = standings_of(state.plays, mine.id)
+  standings = standings_among(state, :plays, mine.id)
   expect standings.best is none
   expect_both_boards(standings, world, mine)
 
   bests = model_bests(world)
   best = bests.first_where(game => game.is_by_player_of(mine)) else panic("it's on the board")
-  as_player = player_standings_of(state, mine.id)
+  as_player = standings_among(state, :players, mine.id)
   expect as_player.best == PersonalBest { score: best.score, is_this_play: best.id == mine.id }
   expect_both_boards(as_player, bests, best)
 }

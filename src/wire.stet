@@ -1,12 +1,17 @@
 // The datagrams. README.md has their layouts.
 import cursor
+import ./board { Ranking }
 import ./play { Initials, Play, PlayId, Rules, Score, UnixTime, Venue }
-import ./standing { Rival, Rivals, Standing, Standings }
+import ./standing { PersonalBest, Rival, Rivals, Standing, Standings }
 import ./venues
 
 const request_magic = "PLAY"
 const reply_magic = "RANK"
-const version: u8 = 1
+
+table version_for(ranking: Ranking) -> u8 {
+  :plays   => 1
+  :players => 2
+}
 
 // A request is padded to be larger than any reply, so that the server is no use for flooding a
 // forged address.
@@ -15,7 +20,7 @@ const padding_start = 50
 const padding_end = request_size - venues.signature_size
 
 // `play` is none if one of its fields is out of range.
-pub data Request { id: PlayId, play: Play? }
+pub data Request { id: PlayId, ranking: Ranking, play: Play? }
 
 pub table Refusal | code: u8 {
   number_taken    | 2
@@ -28,11 +33,11 @@ pub type Answer = entered(Standings) | resent(Standings) | refused(Refusal)
 
 // ## Requests
 
-// These three give README.md's layout by position.
+// These give README.md's layout by position.
 pub spec fn is_request(bytes: [u8]) -> Bool {
   bytes.size == 480
     and bytes[..4] == "PLAY"
-    and bytes[4] == 1
+    and bytes[4] is 1 | 2
     and big_endian(bytes[5..9]) >= 1
     and every byte in bytes[50..448] { byte == 0 }
 }
@@ -42,6 +47,10 @@ pub spec fn has_id(bytes: [u8], id: PlayId) -> Bool {
     and id.venue == big_endian(bytes[5..9])
     and id.cabinet == big_endian(bytes[9..13])
     and id.number == big_endian(bytes[13..21])
+}
+
+pub spec fn has_ranking(bytes: [u8], ranking: Ranking) -> Bool {
+  bytes.size >= 5 and (bytes[4], ranking) is (1, :plays) | (2, :players)
 }
 
 pub spec fn has_play(bytes: [u8], play: Play) -> Bool {
@@ -61,7 +70,10 @@ pub fn decode_request(bytes: [u8]) -> Request? {
   claim (result is not none) == is_request(bytes)
 
   // Each field is read whole, and a play is left out only if no valid one has these bytes.
-  claim if result is some(request) { has_id(bytes, request.id) }
+  claim if result is some(request) {
+    has_id(bytes, request.id) and has_ranking(bytes, request.ranking)
+  }
+
   claim if result is some(request) {
     if request.play is some(play) {
       has_play(bytes, play)
@@ -77,10 +89,12 @@ pub fn decode_request(bytes: [u8]) -> Request? {
 }
 
 fn read_request(edit fields: cursor.Cursor) -> Request? {
-  if fields.bytes(4) != request_magic or fields.u8() != version { return none }
+  if fields.bytes(4) != request_magic { return none }
+  version = fields.u8()
+  ranking = try Ranking.all.first_where(it => version_for(it) == version)
   venue = try Venue.of(fields.be32())
   id = PlayId { venue, cabinet: fields.be32(), number: fields.be64() }
-  Request { id, play: read_play(edit fields) }
+  Request { id, ranking, play: read_play(edit fields) }
 }
 
 fn read_play(edit fields: cursor.Cursor) -> Play? {
@@ -94,12 +108,13 @@ fn read_play(edit fields: cursor.Cursor) -> Play? {
 // ## Replies
 
 // These give README.md's layout, up to the signature.
-pub spec fn reply_bytes(id: PlayId, now: UnixTime, answer: Answer) -> [u8] {
+pub spec fn reply_bytes(request: Request, now: UnixTime, answer: Answer) -> [u8] {
   opaque
-  "RANK\x01".bytes
-    + big_endian_bytes(id.venue, 4)
-    + big_endian_bytes(id.cabinet, 4)
-    + big_endian_bytes(Int(id.number), 8)
+  "RANK".bytes
+    + [if request.ranking is :plays { 1 } else { 2 }]
+    + big_endian_bytes(request.id.venue, 4)
+    + big_endian_bytes(request.id.cabinet, 4)
+    + big_endian_bytes(Int(request.id.number), 8)
     + big_endian_bytes(now, 8)
     + answer_bytes(answer)
 }
@@ -118,8 +133,14 @@ spec fn answer_bytes(answer: Answer) -> [u8] {
 spec fn standings_bytes(standings: Standings) -> [u8] {
   big_endian_bytes(standings.season.year, 2)
     + [u8(standings.season.quarter)]
+    + best_bytes(standings.best)
     + standing_bytes(standings.local)
     + standing_bytes(standings.world)
+}
+
+spec fn best_bytes(shown: PersonalBest?) -> [u8] {
+  best = shown else return []
+  big_endian_bytes(best.score, 8) + [if best.is_this_play { 1 } else { 0 }]
 }
 
 spec fn standing_bytes(standing: Standing) -> [u8] {
@@ -140,17 +161,17 @@ spec fn rival_bytes(rival: Rival) -> [u8] {
     + big_endian_bytes(Int(rival.points_to_pass), 8)
 }
 
-pub fn encode_reply(id: PlayId, now: UnixTime, answer: Answer) -> List<u8> {
-  claim result == reply_bytes(id, now, answer)
+pub fn encode_reply(request: Request, now: UnixTime, answer: Answer) -> List<u8> {
+  claim result == reply_bytes(request, now, answer)
 
   // Even when it's signed, a reply is smaller than a request.
   claim result.size + venues.signature_size < request_size
 
   var out = copy reply_magic.bytes
-  out.push(version)
-  out.put_be32(id.venue)
-  out.put_be32(id.cabinet)
-  out.put_be64(id.number)
+  out.push(version_for(request.ranking))
+  out.put_be32(request.id.venue)
+  out.put_be32(request.id.cabinet)
+  out.put_be64(request.id.number)
   out.put_be64(u64(now))
   match answer {
     :entered(standings) => {
@@ -172,6 +193,11 @@ fn put_standings(edit out: List<u8>, standings: Standings) {
 
   out.put_be16(u16(standings.season.year))
   out.push(u8(standings.season.quarter))
+  if standings.best is some(best) {
+    out.put_be64(u64(best.score))
+    out.push(if best.is_this_play { 1 } else { 0 })
+  }
+
   put_standing(edit out, standings.local)
   put_standing(edit out, standings.world)
 }
