@@ -22,7 +22,7 @@ pub spec fn Season.has_begun_by(self, now: Moment) -> Bool {
 }
 
 // No venue has this number. It stands in for an optional venue, which a key can't hold.
-const every_venue = 0
+pub const every_venue = 0
 
 pub data Board { season: Season, rules: Rules, venue: u32 }
 pub Board is Ordered

@@ -1,7 +1,7 @@
 // A table of plays, and the boards that they make up.
 import server/store
 import ./board { Board, local_board, world_board }
-import ./play { Play, PlayId, Score, UnixTime }
+import ./play { Play, PlayId, Score, UnixTime, lowest_id, max_score, max_time }
 
 pub type Plays = store.Table<PlayId, Play, store.InMemory, PlayIndexes>
 
@@ -180,4 +180,65 @@ pub spec fn store_repeats_none(plays: Plays) -> Bool {
 
 pub fn top_score(plays: Plays, board: Board) -> Score? {
   places_on(plays, board).limit(1).values().first()?.score
+}
+
+// ## Finding a position
+// The store can count the plays before a key, but can only reach a position by walking to it. So
+// these search by halves for each part of the key in turn, in under 230 counts on any board.
+
+// The plays that follow the board's first `skipped`, in its order.
+pub fn plays_at(plays: Plays, board: Board, skipped: Size, limit: u8) -> List<(PlayId, Play)> {
+  require skipped < board_size(plays, board)
+
+  place = place_at(plays, board, skipped)
+  first = tied_id_at(plays, place, skipped - count_before(plays, place))
+  tied = plays.all_with_key(it => it.places, place).from(first).limit(limit).to_list()
+  tied + places_on(plays, board).after(place).limit(Int(limit) - tied.size).to_list()
+}
+
+fn count_before(plays: Plays, place: Place) -> Size {
+  places_on(plays, place.0).before(place).count()
+}
+
+fn place_at(plays: Plays, board: Board, skipped: Size) -> Place {
+  score = max_score
+    - Int(highest(max_score, n => count_above(plays, board, max_score - Int(n)) <= skipped))
+  time = highest(u64(max_time), n => count_before(plays, (board, -score, Int(n))) <= skipped)
+  (board, -score, Int(time))
+}
+
+fn count_tied_before(plays: Plays, place: Place, id: PlayId) -> Size {
+  plays.all_with_key(it => it.places, place).before(id).count()
+}
+
+// Plays with one score and one time share a place, and are in the order of their ids. This returns
+// an id that has just `skipped` of them before it.
+fn tied_id_at(plays: Plays, place: Place, skipped: Size) -> PlayId {
+  var id = lowest_id
+  if skipped == 0 { return id }
+
+  id.venue = u32(highest(u32.max_value(), n => {
+    count_tied_before(plays, place, PlayId { ..id, venue: u32(n) }) <= skipped
+  }))
+
+  id.cabinet = u32(highest(u32.max_value(), n => {
+    count_tied_before(plays, place, PlayId { ..id, cabinet: u32(n) }) <= skipped
+  }))
+
+  id.number = highest(u64.max_value(), number => {
+    count_tied_before(plays, place, PlayId { ..id, number }) <= skipped
+  })
+
+  id
+}
+
+// The highest number from 1 to `most` that passes, or else 0. All below one that passes must too.
+fn highest(most: u64, passes: fn(u64) -> Bool) -> u64 {
+  var low: u64 = 0, high = most
+  while low < high {
+    middle = high - (high - low) / 2
+    if passes(middle) { low = middle } else { high = middle - 1 }
+  }
+
+  low
 }

@@ -8,7 +8,8 @@ pub type Venue = u32 where it >= 1
 pub type Initials = Text where it.size == 3 and it.bytes.all(c => c is ' '..='~')
 
 // In seconds since 1970, up to the end of the year 9999.
-pub type UnixTime = Int where 0 <= it <= time.max_millis / 1000
+pub const max_time = time.max_millis / 1000
+pub type UnixTime = Int where 0 <= it <= max_time
 
 pub fn unix_time(now: Moment) -> UnixTime {
   UnixTime.of(now.seconds()) else panic("the clock is between 1970 and 9999")

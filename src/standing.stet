@@ -209,7 +209,7 @@ fn standing_on(plays: Plays, board: Board, id: PlayId, score: Score) -> Standing
   }
 }
 
-fn rank_of(plays: Plays, board: Board, score: Score) -> Size {
+pub fn rank_of(plays: Plays, board: Board, score: Score) -> Size {
   claim if store_counts_right(plays) { result == rank_in(plays_on(plays, board), score) }
 
   1 + count_above(plays, board, score)

@@ -1,5 +1,6 @@
-// Compares the standings with a model that keeps a plain list of plays, and scans it.
+// Compares the standings and tables with a model that keeps a plain list of plays, and scans it.
 import random
+import ./page { Query, Row, Scope, page_for }
 import ./play { Play, Rules, UnixTime, max_score }
 import ./state { State }
 
@@ -87,13 +88,16 @@ fn expect_both_boards(standings: Standings, world: [Game], mine: Game) {
   expect_standing(standings.local, world.filter(game => game.id.venue == mine.id.venue), mine)
 }
 
-fn expect_standings(state: State, games: [Game], mine: Game) {
-  world = games.filter(game => {
+fn model_world(games: [Game], mine: Game) -> List<Game> {
+  games.filter(game => {
     game.variant == mine.variant
       and game.when.year == mine.when.year
       and game.when.quarter == mine.when.quarter
   })
+}
 
+fn expect_standings(state: State, games: [Game], mine: Game) {
+  world = model_world(games, mine)
   standings = standings_among(state, :plays, mine.id)
   expect standings.best is none
   expect_both_boards(standings, world, mine)
@@ -105,7 +109,40 @@ fn expect_standings(state: State, games: [Game], mine: Game) {
   expect_both_boards(as_player, bests, best)
 }
 
-// Checks each game as it's entered, and again at the end.
+fn model_rows(board: [Game]) -> List<Row> {
+  in_order(board).map(game => Row {
+    initials: game.initials(),
+    score: game.score,
+    rank: model_rank(board, game.score),
+    venue: game.id.venue,
+    played_at: game.when.time,
+  })
+}
+
+// Reads the four tables that this game is ranked in, from every position.
+fn expect_tables(state: State, games: [Game], mine: Game) {
+  world = model_world(games, mine)
+  local = world.filter(game => game.id.venue == mine.id.venue)
+  for (scope, board) in [(Scope.local, local), (Scope.world, world)] {
+    for ranking in Ranking.all {
+      rows = model_rows(if ranking is :players { model_bests(board) } else { board })
+      for skipped in 0..=rows.size {
+        query = Query {
+          season: none,
+          rules: mine.play().rules,
+          scope,
+          ranking,
+          first: u64(skipped + 1),
+        }
+
+        shown = page_for(state, mine.id.venue, query, mine.when.time)
+        expect shown.board_size == rows.size and shown.rows == rows[skipped..].first_items(10)
+      }
+    }
+  }
+}
+
+// Checks each game as it's entered, and again at the end, along with every table.
 fn expect_same_as_model(sent: [Game]) {
   var state = State.new(), games = List<Game>()
   for game in sent {
@@ -117,7 +154,11 @@ fn expect_same_as_model(sent: [Game]) {
     }
   }
 
-  for game in games { expect_standings(state, games, game) }
+  var boards = Set<Board>()
+  for game in games {
+    expect_standings(state, games, game)
+    if boards.add(local_board(game.id, game.play())) { expect_tables(state, games, game) }
+  }
 }
 
 test "standings agree with the model" (sent: List<Game>) { expect_same_as_model(sent) }
@@ -139,6 +180,21 @@ test "standings agree with the model on crowded boards" {
     when: When.all[rng.below(1 + rng.below(4))],
     variant: Variant.all[rng.below(1 + rng.below(4))],
   })
+
+  expect_same_as_model(sent)
+}
+
+test "a table can begin anywhere in a tie, however high or low its ids" {
+  var sent = List<Game>()
+  for venue in [u32.max_value(), 1, 2, 1 << 31] {
+    for cabinet in [u32.max_value(), 0, 1, 1 << 31] {
+      for number in [u64.max_value(), u64.max_value() - 1, 0, 1, u64(1) << 63] {
+        id = PlayId { venue, cabinet, number }
+        player = u16(sent.size % 15)
+        sent.push(Game { id, player, score: 100, when: :end_of_march, variant: :standard })
+      }
+    }
+  }
 
   expect_same_as_model(sent)
 }
