@@ -20,7 +20,7 @@ pub data Game {
 }
 
 // These are in the order of their codes.
-pub type Status = entered | resent | number_taken | wrong_clock | invalid | try_later
+pub type Status = entered | resent | number_taken | wrong_clock | invalid | try_later | listed
 
 pub data Rival { initials: Text, score: u64, rank: u64, points_to_pass: u64 }
 
@@ -127,4 +127,80 @@ pub fn try_send(game: Game, sender: Str = "cabinet") -> Reply? {
 
 pub fn send(game: Game, sender: Str = "cabinet") -> Reply {
   try_send(game, sender) else panic("there was no reply")
+}
+
+// ## Tables
+
+// Unless it says otherwise, this asks for the top of the world's players this season.
+pub data Listing {
+  venue: u32 = 1,
+  cabinet: u32 = 1,
+  number: u64 = 0,
+  year: u16 = 0,
+  quarter: u8 = 0,
+  game: u32 = 7,
+  difficulty: u32 = 2,
+  continues: u16 = 0,
+  world: u8 = 1,
+  players: u8 = 1,
+  position: u64 = 1,
+}
+
+pub data Row { initials: Text, score: u64, rank: u64, venue: u32, played_at: u64 }
+pub data Page { season: Text, board_size: u64, rows: List<Row> }
+pub data TableReply { server_time: u64, status: Status, page: Page? }
+
+pub fn Listing.datagram(self) -> List<u8> { signed_by(@venue, @message()) }
+
+pub fn Listing.message(self) -> List<u8> {
+  var out = concat(["LIST\x01", @id_bytes(), @year.be_bytes(), [@quarter]])
+  out.put_be32(@game)
+  out.put_be32(@difficulty)
+  out.put_be16(@continues)
+  out.extend([@world, @players])
+  out.put_be64(@position)
+  out.grow_to(448, 0)
+  out
+}
+
+fn Listing.id_bytes(self) -> List<u8> {
+  concat([@venue.be_bytes(), @cabinet.be_bytes(), @number.be_bytes()])
+}
+
+fn Listing.read_reply(self, bytes: [u8]) -> TableReply {
+  message = bytes[..bytes.size - 32]
+  expect bytes == signed_by(@venue, message)
+
+  var fields = cursor.new(message)
+  expect fields.bytes(5) == "ROWS\x01" and fields.bytes(16) == @id_bytes()
+  server_time = fields.be64()
+  status = Status.all[fields.u8()]
+  page = if status is :listed { some(read_page(edit fields)) } else { none }
+  expect fields.is_at_end()
+  TableReply { server_time, status, page }
+}
+
+fn read_page(edit fields: cursor.Cursor) -> Page {
+  var page = Page { season: "{fields.be16()}-Q{fields.u8()}", board_size: fields.be64(), rows: [] }
+  for _ in 0..fields.u8() {
+    page.rows.push(Row {
+      initials: fields.bytes(3).utf8_lossy(),
+      score: fields.be64(),
+      rank: fields.be64(),
+      venue: fields.be32(),
+      played_at: fields.be64(),
+    })
+  }
+
+  page
+}
+
+pub fn try_list(listing: Listing, sender: Str = "cabinet") -> TableReply? {
+  bytes = send_bytes(listing.datagram(), sender)
+  if bytes.is_empty() { return none }
+  listing.read_reply(bytes) catch _ { panic("the reply is cut short") }
+}
+
+pub fn list(listing: Listing, sender: Str = "cabinet") -> Page {
+  try_list(listing, sender)?.page else panic("there was no page")
 }

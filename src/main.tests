@@ -6,8 +6,8 @@ import server/scenarios {
   wait, write_file,
 }
 import ./cabinet {
-  Game, Reply, Rival, Standings, Status, key_of, scene_start, send, send_bytes, signed_by, try_send,
-  venues_file,
+  Game, Listing, Reply, Rival, Standings, Status, key_of, list, scene_start, send, send_bytes,
+  signed_by, try_list, try_send, venues_file,
 }
 
 with scenarios
@@ -198,6 +198,7 @@ test "a play that was saved with a date before 2020 stays as it is" {
     reply = send(Game { number: 1, played_at: each(600, scene_start) })
     expect reply.status == :resent and reply.ranks() == "1970-Q1, 1 of 1 here, 1 of 1 worldwide"
     expect send(Game { number: 1, version: 2 }).ranks() == "1970-Q1, 1 of 1 here, 1 of 1 worldwide"
+    expect table_of(Listing { year: 1970, quarter: 1 }) == "1970-Q1, 1: #1 ANN 1000 @1"
     expect send(Game { number: 2, played_at: 600 }).status == :wrong_clock
     expect send(Game { number: 2 }).ranks() == "2027-Q1, 1 of 1 here, 1 of 1 worldwide"
   })
@@ -404,8 +405,153 @@ fn start_on(data: [(Str, [u8])]) {
 test "plays that were saved before there were boards of players count" {
   with_server(() => {
     start_on(data_without_bests)
+    expect table_of(Listing {})
+      == "2027-Q1, 5: #1 ACE 900 @1, #2 ACE 650 @2, #3 BOB 600 @1, #3 CAT 600 @1, #5 DEE 500 @1"
     expect summary(standings_for(game_by(7, "DEE", 500), :resent)) == "best 500 (1), 4 of 4, 5 of 5"
     expect summary(standings_for(game_by(8, "ACE", 1), :entered)) == "best 900 (0), 1 of 4, 1 of 5"
+  })
+}
+
+// ## Tables
+
+// The season, the board's size, and each row's rank, initials, score and venue.
+fn table_of(listing: Listing) -> Text {
+  page = list(listing)
+  rows = page.rows.map(it => " #{it.rank} {it.initials} {it.score} @{it.venue}")
+  "{page.season}, {page.board_size}:{rows.join(",")}"
+}
+
+fn send_first_ten() {
+  send_first_six()
+  for game in [
+    game_by(7, "DEE", 500),
+    Game { ..game_by(8, "ACE", 100), cabinet: 2 },
+    game_by(9, "BOB", 600),
+    game_by(10, "DEE", 650),
+  ] {
+    expect send(game).status == :entered
+  }
+}
+
+test "a table lists the plays or the players of a venue or the world, from any position" {
+  with_server(() => {
+    send_first_ten()
+    expect table_of(Listing {})
+      == "2027-Q1, 5: #1 ACE 900 @1, #2 ACE 650 @2, #2 DEE 650 @1, #4 BOB 600 @1, #4 CAT 600 @1"
+    expect list(Listing {}).rows[3].played_at == game_by(4, "BOB", 600).played_at
+    expect table_of(Listing { position: 3 })
+      == "2027-Q1, 5: #2 DEE 650 @1, #4 BOB 600 @1, #4 CAT 600 @1"
+    expect table_of(Listing { position: 6 }) == "2027-Q1, 5:"
+    expect table_of(Listing { position: u64.max_value() }) == "2027-Q1, 5:"
+    expect table_of(Listing { venue: 2, world: 0 }) == "2027-Q1, 1: #1 ACE 650 @2"
+
+    plays = list(Listing { players: 0 })
+    expect plays.board_size == 10
+    expect plays.rows.map(row => row.rank) == [1, 2, 3, 4, 4, 6, 6, 6, 9, 10]
+    expect send_bytes(Listing { players: 0 }.datagram()).size == 384
+  })
+}
+
+test "a late play may become its player's best, but only in its own season and under its rules" {
+  with_server(() => {
+    send_first_ten()
+    late = Game { ..game_by(11, "CAT", 600), played_at: time_of(:new_year) }
+    expect standings_for(late, :entered).best == (600, 1)
+    expect send(Game { ..game_by(12, "DEE", 5_000), played_at: time_of(:last_year) }).ranks()
+      == "2026-Q4, 1 of 1 here, 1 of 1 worldwide"
+    expect send(Game { ..game_by(13, "DEE", 9_000), continues: 1 }).ranks()
+      == "2027-Q1, 1 of 1 here, 1 of 1 worldwide"
+
+    expect table_of(Listing {})
+      == "2027-Q1, 5: #1 ACE 900 @1, #2 ACE 650 @2, #2 DEE 650 @1, #4 CAT 600 @1, #4 BOB 600 @1"
+    expect table_of(Listing { year: 2026, quarter: 4 }) == "2026-Q4, 1: #1 DEE 5000 @1"
+    expect table_of(Listing { continues: 1 }) == "2027-Q1, 1: #1 DEE 9000 @1"
+  })
+}
+
+test "the current season goes by the server's clock" {
+  with_server(() => {
+    _ = send(Game { number: 1 })
+    move_clock(24h * 45)
+    expect table_of(Listing {}) == "2027-Q2, 0:"
+    reply = try_list(Listing {}) else panic("there was no reply")
+    expect reply.server_time - (scene_start + 45 * 86_400) < 60
+  })
+}
+
+test "a table request with a field out of range is refused" {
+  with_server(() => {
+    for listing in [
+      Listing { position: 0 },
+      Listing { world: 2 },
+      Listing { players: 2 },
+      Listing { year: 2026, quarter: 0 },
+      Listing { year: 2026, quarter: 5 },
+      Listing { year: 0, quarter: 1 },
+      Listing { year: 1969, quarter: 1 },
+      Listing { year: 10_000, quarter: 1 },
+    ] {
+      expect try_list(listing)?.status == :invalid
+    }
+
+    expect table_of(Listing { year: 9999, quarter: 4 }) == "9999-Q4, 0:"
+  })
+}
+
+test "a table request gets no reply unless it's whole, padded with zeros and signed by its venue" {
+  with_server(() => {
+    message = Listing { position: each(0, 1) }.message()
+    expect send_bytes(signed_by(2, message)).is_empty()
+    expect send_bytes(signed_by(1, message[..447])).is_empty()
+    expect send_bytes(signed_by(1, concat(["LIST\x02", message[5..]]))).is_empty()
+    for at in [44, 49, 50, 447] {
+      expect send_bytes(signed_by(1, concat([message[..at], [1], message[at + 1..]]))).is_empty()
+    }
+
+    expect not send_bytes(signed_by(1, message)).is_empty()
+  })
+}
+
+test "a table request's number is only echoed" {
+  with_server(() => {
+    _ = send(Game { number: 1 })
+    expect list(Listing { number: 1 }) == list(Listing { number: 2 })
+    expect stored_rows("plays").size == 1
+    expect send(Game { number: 2 }).status == :entered
+  })
+}
+
+test "players who tie in the same second are each on one page" {
+  with_server(() => {
+    games = List.filled_by(25, i => Game {
+      cabinet: u32(i / 5),
+      number: u64(i % 5),
+      score: 100,
+      initials: "{999 - i}",
+    })
+
+    for i in 0..25 { _ = send(games[i * 7 % 25]) }
+
+    pages = [u64(1), 11, 21].map(position => list(Listing { position }).rows)
+    expect pages.map(rows => rows.size) == [10, 10, 5]
+    expect pages.flat_map(rows => rows.map(row => "#{row.rank} {row.initials}"))
+      == games.map(game => "#1 {game.initials}")
+  })
+}
+
+test "every table is the same after a restart, and while the disk is full" {
+  with_server(() => {
+    send_first_ten()
+    listing = Listing { venue: each(1, 2), world: each(0, 1), players: each(0, 1) }
+    before = list(listing)
+
+    set_disk_fault(:full)
+    expect send(game_by(11, "EVE", 999)).status == :try_later
+    expect list(listing) == before
+
+    power_loss()
+    start([])
+    expect list(listing) == before
   })
 }
 
@@ -504,6 +650,20 @@ test "copies of a new play that arrive together get one status 0, and what's lef
     set_disk_fault(:slow(1s))
     replies = tasks.map_index(6, i => try_send(Game { number: 2 }, "copy {i}"))
     expect replies.filter_map(it => it?.status.name).sorted() == ["entered", "resent", "resent"]
+  })
+}
+
+test "table replies spend their own venue's allowance, and not its limit on new plays" {
+  with_clock_stopped(() => {
+    game = Game { number: 1, version: 2 }
+    expect send(game).status == :entered
+    for _ in 0..9_999 { _ = list(Listing {}) }
+
+    expect try_list(Listing { position: each(0, 1) }) is not none
+    expect try_list(Listing {}) is none and try_list(Listing { position: 0 }) is none
+    expect try_send(game) is none
+    expect send(Game { ..game, number: 2 }).status == :entered
+    expect list(Listing { venue: 2 }).board_size == 1
   })
 }
 
@@ -702,6 +862,22 @@ test "a player who finishes on several cabinets together has one best" {
     replies = simulate(only: [], () => tasks.map(games, game => send(game, "at {game.cabinet}")))
     expect replies.all(reply => reply.ranks() == "2027-Q1, 1 of 1 here, 1 of 1 worldwide")
     expect games.filter_map(game => standings_for(game, :resent).best) == [(1, 0), (1, 1), (1, 0)]
+  })
+}
+
+test "a table that's read while a new best is being saved shows its player once" {
+  with_server(() => {
+    _ = send(game_by(1, "ACE", 500))
+    set_disk_fault(:slow(1s))
+    (_, during) = tasks.all(
+      () => send(game_by(2, "ACE", 900), "player"),
+      () => {
+        wait(100ms)
+        table_of(Listing {})
+      },
+    )
+    expect during == "2027-Q1, 1: #1 ACE 500 @1"
+    expect table_of(Listing {}) == "2027-Q1, 1: #1 ACE 900 @1"
   })
 }
 

@@ -6,6 +6,7 @@ import server/rate
 import server/rules
 import server/saved_state { Database }
 import ./board { Ranking }
+import ./page { Query, page_for }
 import ./play { Play, PlayId, Venue, unix_time }
 import ./standing { standings_among }
 import ./state { database, State, Verdict }
@@ -82,8 +83,8 @@ fn handle(socket: net.Socket, venues: Venues, datagram: Datagram) {
   claim before answer_play(_, _, _) { is_signed_request(datagram.bytes, venues) }
   claim before Udp.reply(_, _, _) { is_signed_request(datagram.bytes, venues) }
 
-  // Every such request is answered, unless its venue's allowance is spent. Any valid play in it is
-  // passed on just as it was sent.
+  // Every such request is answered, unless its venue's allowance is spent. Any valid play or query
+  // in it is passed on just as it was sent.
   claim if is_signed_request(datagram.bytes, venues) {
     Udp.reply called or pay_for_reply returned false
   }
@@ -91,14 +92,25 @@ fn handle(socket: net.Socket, venues: Venues, datagram: Datagram) {
   claim before answer_play(id, play, ranking) {
     wire.has_id(datagram.bytes, id)
       and wire.has_play(datagram.bytes, play)
-      and wire.has_ranking(datagram.bytes, ranking)
+      and wire.asks_for_standing(datagram.bytes, ranking)
   }
+
+  claim before answer_query(venue, query) {
+    wire.asks_for_page(datagram.bytes)
+      and venue == big_endian(datagram.bytes[5..9])
+      and wire.has_query(datagram.bytes, query)
+  }
+
+  // Asking for a page saves nothing, and spends nothing of the venue's limit on new plays.
+  claim if wire.asks_for_page(datagram.bytes) { save_if_new never called }
 
   claim before wire.encode_reply(answered, _, answer) {
     wire.has_id(datagram.bytes, answered.id)
-      and wire.has_ranking(datagram.bytes, answered.ranking)
+      and wire.has_question(datagram.bytes, answered.question)
       and if answer is :refused(:invalid) {
-        every play: Play { not wire.has_play(datagram.bytes, play) }
+        wire.is_out_of_range(datagram.bytes)
+      } else if wire.asks_for_page(datagram.bytes) {
+        last answer_query returned some(given) and identical(given, answer)
       } else {
         last answer_play returned some(given) and identical(given, answer)
       }
@@ -119,7 +131,8 @@ fn handle(socket: net.Socket, venues: Venues, datagram: Datagram) {
   // not at all if it was.
   claim before pay_for_reply(_) {
     (last save_if_new returned verdict and verdict != :new)
-      or every play: Play { not wire.has_play(datagram.bytes, play) }
+      or wire.asks_for_page(datagram.bytes)
+      or wire.is_out_of_range(datagram.bytes)
   }
 
   // The sender gets that answer and its signature. So a key affects nothing else in a reply.
@@ -138,12 +151,15 @@ fn handle(socket: net.Socket, venues: Venues, datagram: Datagram) {
   key = venues.key_of(request.id.venue) else return
   if not key.has_signed(datagram.bytes) { return }
 
-  answer: Answer = if request.play is some(play) {
-    tasks.uncanceled(save_time_limit, () => answer_play(request.id, play, request.ranking))
-      else return
-  } else {
-    if not pay_for_reply(request.id.venue) { return }
-    :refused(:invalid)
+  answer: Answer = match request.question {
+    :standing(ranking, some(play)) => {
+      tasks.uncanceled(save_time_limit, () => answer_play(request.id, play, ranking)) else return
+    }
+    :page(some(query)) => answer_query(request.id.venue, query) else return
+    :standing(_, none) | :page(none) => {
+      if not pay_for_reply(request.id.venue) { return }
+      :refused(:invalid)
+    }
   }
 
   now = unix_time(Clock.now())
@@ -161,6 +177,26 @@ fn pay_for_reply(venue: Venue) -> Bool {
   rate.spend(reply_allowance, "{venue}", 1)
 }
 
+// Returns none if the query gets no reply.
+fn answer_query(venue: Venue, query: Query) -> Answer? {
+  // It pays before its page is worked out, since that takes most of the time.
+  claim before page_for(_, _, _, _) { has_paid_for_reply(venue) }
+
+  // The page is the one that this venue asked for, and is read from the saved state.
+  claim if result is some(answer) {
+    answer is :listed(shown) and any page_for(_, asker, asked, _) returned found {
+      asker == venue and asked == query and identical(found, shown)
+    }
+  }
+
+  claim before page_for(state, _, _, _) {
+    last Database<State>.state returned saved and identical(state, saved.value)
+  }
+
+  if not pay_for_reply(venue) { return none }
+  :listed(page_for(database.state(), venue, query, unix_time(Clock.now())))
+}
+
 spec fn reports(answer: Answer, verdict: Verdict?) -> Bool {
   match answer {
     :entered(_) => verdict == :new
@@ -168,7 +204,7 @@ spec fn reports(answer: Answer, verdict: Verdict?) -> Bool {
     :refused(:number_taken) => verdict == :number_taken
     :refused(:wrong_clock) => verdict == :wrong_clock
     :refused(:try_later) => verdict is none
-    :refused(:invalid) => false
+    :refused(:invalid) | :listed(_) => false
   }
 }
 
