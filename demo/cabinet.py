@@ -1,5 +1,5 @@
 #!/usr/bin/env python3
-"""A cabinet to try the server with. It sends one play, and prints where it stands."""
+"""A cabinet to try the server with. It prints where one play stands, or a page of a table."""
 import argparse
 import hmac
 import io
@@ -10,15 +10,24 @@ import time
 from collections import namedtuple
 
 Play = namedtuple("Play", "venue cabinet number played_at game difficulty continues score initials")
-Reply = namedtuple("Reply", "id server_time status season local world")
+Query = namedtuple(
+    "Query", "venue cabinet number year quarter game difficulty continues world players position")
+Reply = namedtuple(
+    "Reply", "id server_time status season best local world board_size rows", defaults=[None] * 6)
+Best = namedtuple("Best", "score is_this_play")
 Standing = namedtuple("Standing", "rank board_size milestone points_needed ahead behind")
 Rival = namedtuple("Rival", "initials score rank points_to_pass")
+Row = namedtuple("Row", "initials score rank venue played_at")
 
-STATUSES = ["entered", "already entered", "number taken", "wrong clock", "invalid", "try later"]
+STATUSES = ["entered", "already entered", "number taken", "wrong clock", "invalid", "try later",
+            "listed"]
 
 
-def encode(key, play):
-    message = struct.pack(">4sBIIQQIIHQ3s398x", b"PLAY", 1, *play)
+def encode(key, request, version=1):
+    if isinstance(request, Query):
+        message = struct.pack(">4sBIIQHBIIHBBQ404x", b"LIST", version, *request)
+    else:
+        message = struct.pack(">4sBIIQQIIHQ3s398x", b"PLAY", version, *request)
     return message + hmac.digest(key, message, "sha256")
 
 
@@ -26,7 +35,8 @@ def decode(key, datagram):
     """Returns none unless the datagram is a reply that's signed with this key."""
     message, signature = datagram[:-32], datagram[-32:]
     is_signed = hmac.compare_digest(signature, hmac.digest(key, message, "sha256"))
-    if not is_signed or not message.startswith(b"RANK\x01"):
+    header = message[:5]
+    if not is_signed or header not in (b"RANK\x01", b"RANK\x02", b"ROWS\x01"):
         return None
     fields = io.BytesIO(message[5:])
 
@@ -39,23 +49,31 @@ def decode(key, datagram):
     def standing():
         return Standing(*read(">QQQQ"), rivals(), rivals())
 
-    play_id = read(">IIQ")
+    request_id = read(">IIQ")
     server_time, code = read(">QB")
-    standings = (read(">HB"), standing(), standing()) if code <= 1 else (None, None, None)
-    return Reply(play_id, server_time, STATUSES[code], *standings)
+    start = (request_id, server_time, STATUSES[code])
+    if code not in (0, 1, 6):
+        return Reply(*start)
+    season = read(">HB")
+    if code == 6:
+        board_size, count = read(">QB")
+        rows = [Row(*read(">3sQQIQ")) for _ in range(count)]
+        return Reply(*start, season, board_size=board_size, rows=rows)
+    best = Best(*read(">Q?")) if header == b"RANK\x02" else None
+    return Reply(*start, season, best, standing(), standing())
 
 
-def send(address, key, play, tries=5):
-    """Sends the play once a second until it's answered. Returns none if it never is."""
+def send(address, key, request, tries=5, version=1):
+    """Sends a play or a query once a second until it's answered. Returns none if it never is."""
     with socket.socket(socket.AF_INET, socket.SOCK_DGRAM) as server:
         server.settimeout(1)
         for _ in range(tries):
-            server.sendto(encode(key, play), address)
+            server.sendto(encode(key, request, version), address)
             try:
                 reply = decode(key, server.recv(512))
             except TimeoutError:
                 continue
-            if reply and reply.id == play[:3] and reply.status != "try later":
+            if reply and reply.id == request[:3] and reply.status != "try later":
                 return reply
             time.sleep(1)
     return None
@@ -72,25 +90,60 @@ def show(title, standing, play):
         print(f"  {standing.points_needed:,} more would reach rank {standing.milestone:,}")
 
 
+def ask(args, request, version=1):
+    reply = send((args.host, args.port), args.key, request, version=version)
+    if not reply or not reply.season:
+        sys.exit(reply.status if reply else "no answer")
+    print(f"{reply.status}, season {reply.season[0]} Q{reply.season[1]}")
+    return reply
+
+
+def enter_play(args):
+    play = Play(args.venue, args.cabinet, args.number, int(time.time()), args.game,
+                args.difficulty, args.continues, args.score, args.initials.ljust(3).encode())
+    reply = ask(args, play, version=2 if args.player else 1)
+    if reply.best:
+        news = ", set by this game" if reply.best.is_this_play else ""
+        print(f"Personal best: {reply.best.score:,}{news}")
+        play = play._replace(score=reply.best.score)
+    show("Here", reply.local, play)
+    show("Worldwide", reply.world, play)
+
+
+def list_table(args):
+    query = Query(args.venue, args.cabinet, args.number, *args.season, args.game, args.difficulty,
+                  args.continues, args.world, args.table == "players", args.position)
+    reply = ask(args, query)
+    scope = "worldwide" if args.world else "here"
+    print(f"{args.table.capitalize()} {scope}: {reply.board_size:,}")
+    for row in reply.rows:
+        day = time.strftime("%Y-%m-%d", time.gmtime(row.played_at))
+        print(f"{row.rank:>6,}  {row.initials.decode()} {row.score:>12,}  {day}  venue {row.venue}")
+
+
 def main():
     parser = argparse.ArgumentParser(description=__doc__)
-    parser.add_argument("initials")
-    parser.add_argument("score", type=int)
+    parser.add_argument("initials", nargs="?")
+    parser.add_argument("score", nargs="?", type=int)
+    parser.add_argument("--player", action="store_true", help="show the player's standing")
+    parser.add_argument("--table", choices=["plays", "players"], help="list a table instead")
+    parser.add_argument("--world", action="store_true", help="the world's table, not the venue's")
+    parser.add_argument("--position", type=int, default=1, help="the table's first row")
+    parser.add_argument("--season", type=int, nargs=2, default=(0, 0), metavar=("YEAR", "QUARTER"),
+                        help="the table's season, if it isn't the current one")
     parser.add_argument("--key", type=bytes.fromhex, required=True)
     parser.add_argument("--host", default="127.0.0.1")
     numbers = dict(port=9000, venue=1, cabinet=1, game=1, difficulty=0, continues=0)
     for name, default in dict(numbers, number=time.time_ns()).items():
         parser.add_argument(f"--{name}", type=int, default=default)
-    args = parser.parse_args()
+    args = parser.parse_intermixed_args()
 
-    play = Play(args.venue, args.cabinet, args.number, int(time.time()), args.game,
-                args.difficulty, args.continues, args.score, args.initials.ljust(3).encode())
-    reply = send((args.host, args.port), args.key, play)
-    if not reply or not reply.season:
-        sys.exit(reply.status if reply else "no answer")
-    print(f"{reply.status}, season {reply.season[0]} Q{reply.season[1]}")
-    show("Here", reply.local, play)
-    show("Worldwide", reply.world, play)
+    if args.table and args.initials is None:
+        list_table(args)
+    elif not args.table and args.score is not None:
+        enter_play(args)
+    else:
+        parser.error("give either initials and a score, or --table")
 
 
 if __name__ == "__main__":

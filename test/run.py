@@ -38,17 +38,17 @@ def with_server(action):
         server.wait()
 
 
-def send_all(plays):
-    """Keeps many plays in flight, and sends them again after a silence. Yields each answer."""
-    unsent, waiting, last_answer = list(plays), {}, time.monotonic()
+def send_all(requests, version=1):
+    """Keeps many requests in flight, and sends them again after a silence. Yields each answer."""
+    unsent, waiting, last_answer = list(requests), {}, time.monotonic()
     with socket.socket(socket.AF_INET, socket.SOCK_DGRAM) as server:
         server.settimeout(1)
         while unsent or waiting:
             assert time.monotonic() - last_answer < 60, "the server stopped answering"
             while unsent and len(waiting) < IN_FLIGHT:
-                play = unsent.pop()
-                waiting[play[:3]] = play
-                server.sendto(cabinet.encode(KEYS[play.venue], play), ADDRESS)
+                request = unsent.pop()
+                waiting[request[:3]] = request
+                server.sendto(cabinet.encode(KEYS[request.venue], request, version), ADDRESS)
             try:
                 datagram = server.recv(2048)
             except TimeoutError:
@@ -75,7 +75,9 @@ def check_standing(standing, scores, score):
 
 def random_play(number):
     score = rng.choice([0, rng.randrange(10**5) * 10, rng.randrange(10**7), rng.randrange(10**18)])
-    return cabinet.Play(rng.randint(1, len(KEYS)), 1, number, 1_700_000_000, 1, 0, 0, score, b"ANN")
+    venue, initials = rng.randint(1, len(KEYS)), b"%03d" % rng.randrange(20)
+    played_at = 1_700_000_000 + rng.randrange(2)
+    return cabinet.Play(venue, 1, number, played_at, 1, 0, 0, score, initials)
 
 
 def enter_plays(_server):
@@ -96,15 +98,41 @@ def send_junk():
             pass
 
 
+def check_standings(board, bests=None):
+    """`board` is the world's, in order. If it's one of players, `bests` has each player's row."""
+    world, local = [play.score for play in reversed(board)], {venue: [] for venue in KEYS}
+    for play in reversed(board):
+        local[play.venue].append(play.score)
+    for play, reply in send_all(rng.sample(plays, min(PLAYS, 5_000)), version=2 if bests else 1):
+        assert (reply.status, reply.season) == ("already entered", (2023, 4)), reply
+        ranked = bests[play.venue, play.initials] if bests else play
+        assert reply.best == ((ranked.score, ranked == play) if bests else None)
+        check_standing(reply.world, world, ranked.score)
+        check_standing(reply.local, local[play.venue], ranked.score)
+
+
+def check_table(board, of_players):
+    """Reads every page of the world's table."""
+    rows, ranks = [], {}
+    for position, play in enumerate(board, 1):
+        rank = ranks.setdefault(play.score, position)
+        rows.append((play.initials, play.score, rank, play.venue, play.played_at))
+    queries = [cabinet.Query(rng.randint(1, len(KEYS)), 1, at, 2023, 4, 1, 0, 0, 1, of_players, at)
+               for at in range(1, len(board) + 11, 10)]
+    for query, reply in send_all(queries):
+        assert reply.board_size == len(board), reply
+        assert reply.rows == rows[query.position - 1:query.position + 9], query
+
+
 def check_boards(server):
     send_junk()
-    world, local = sorted(play.score for play in plays), {venue: [] for venue in KEYS}
-    for play in sorted(plays, key=lambda play: play.score):
-        local[play.venue].append(play.score)
-    for play, reply in send_all(rng.sample(plays, min(PLAYS, 5_000))):
-        assert (reply.status, reply.season) == ("already entered", (2023, 4)), reply
-        check_standing(reply.world, world, play.score)
-        check_standing(reply.local, local[play.venue], play.score)
+    board, bests = sorted(plays, key=lambda play: (-play.score, play.played_at, play[:3])), {}
+    for play in board:
+        bests.setdefault((play.venue, play.initials), play)
+    check_standings(board)
+    check_standings(list(bests.values()), bests)
+    check_table(board, of_players=False)
+    check_table(list(bests.values()), of_players=True)
 
     assert cabinet.send(ADDRESS, KEYS[plays[0].venue], plays[0]).status == "already entered"
     server.terminate()
