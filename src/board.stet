@@ -39,7 +39,17 @@ pub fn world_board(play: Play) -> Board {
 pub type Ranking = plays | players
 
 // A board's order is highest score, earliest time, and then lowest venue, cabinet and play number.
+pub spec fn comes_first(id: PlayId, play: Play, other_id: PlayId, other: Play) -> Bool {
+  if play.score != other.score { return play.score > other.score }
+  if play.played_at != other.played_at { return play.played_at < other.played_at }
+  if id.venue != other_id.venue { return id.venue < other_id.venue }
+  if id.cabinet != other_id.cabinet { return id.cabinet < other_id.cabinet }
+  id.number < other_id.number
+}
+
 pub fn precedes(id: PlayId, play: Play, other_id: PlayId, other: Play) -> Bool {
+  claim result == comes_first(id, play, other_id, other)
+
   (-play.score, play.played_at, id) < (-other.score, other.played_at, other_id)
 }
 
@@ -50,6 +60,11 @@ pub spec fn are_comparable(play: Play, other: Play) -> Bool {
     and play.rules.difficulty == other.rules.difficulty
     and play.rules.continues == other.rules.continues
     and season_of(play.played_at) == season_of(other.played_at)
+}
+
+// Whether one player made both, in one season and under the same rules.
+pub spec fn have_one_player(id: PlayId, play: Play, other_id: PlayId, other: Play) -> Bool {
+  are_comparable(play, other) and id.venue == other_id.venue and play.initials == other.initials
 }
 
 pub spec fn Board.has(self, id: PlayId, play: Play) -> Bool {

@@ -61,6 +61,8 @@ fn serve_until_stopped(address: net.Address, known_venues: Venues) -> u8 {
 // The exit code is 2 for a bad setting, 3 if the data is in use, 4 if it's damaged, and 1 for any
 // other failure.
 fn main() -> u8 {
+  claim before serve_until_stopped(_, _) { upgrade.find_missing_bests returned _ }
+
   system.private_file_modes()
   options = cli.read<Options>("standing")
   known_venues = read_venues(options.venues)

@@ -44,10 +44,24 @@ fn score_prefix(board: Board, score: Score) -> store.Prefix<Place> {
   (board, -score)
 }
 
+fn place_prefix(place: Place) -> store.Prefix<Place> {
+  claim every other: Place {
+    if other.0 == place.0 and other.1 < place.1 { comes_before(other, result) }
+  } by {
+    higher_places_come_first(place, other)
+  }
+
+  place
+}
+
 spec fn comes_before(place: Place, prefix: store.Prefix<Place>) -> Bool { prefix.follows(place) }
 
 proof fn higher_scores_come_first(board: Board, score: Score, place: Place) {
   claim if place.0 == board { comes_before(place, (board, -score)) == (place.1 < -score) }
+}
+
+proof fn higher_places_come_first(place: Place, other: Place) {
+  claim if other.0 == place.0 and other.1 < place.1 { comes_before(other, place) }
 }
 
 fn places_on(plays: Plays, board: Board) -> Places {
@@ -190,10 +204,38 @@ pub fn top_score(plays: Plays, board: Board) -> Score? {
 pub fn plays_at(plays: Plays, board: Board, skipped: Size, limit: u8) -> List<(PlayId, Play)> {
   require skipped < board_size(plays, board)
 
+  claim result.size <= limit
+  claim every (id, play) in result { plays.row(id) == play and board.has(id, play) }
+  claim every j in 0..result.size {
+    every i in 0..j { result[i].1.score >= result[j].1.score }
+  }
+
   place = place_at(plays, board, skipped)
   first = tied_id_at(plays, place, skipped - count_before(plays, place))
-  tied = plays.all_with_key(it => it.places, place).from(first).limit(limit).to_list()
-  tied + places_on(plays, board).after(place).limit(Int(limit) - tied.size).to_list()
+  tied = tied_plays_from(plays, place, first, limit)
+  tied + plays_after(plays, place, limit - u8(tied.size))
+}
+
+fn tied_plays_from(plays: Plays, place: Place, first: PlayId, limit: u8) -> List<(PlayId, Play)> {
+  claim result.size <= limit
+  claim every (id, play) in result {
+    plays.row(id) == play and place.0.has(id, play) and -play.score == place.1
+  }
+
+  plays.all_with_key(it => it.places, place).from(first).limit(limit).to_list()
+}
+
+fn plays_after(plays: Plays, place: Place, limit: u8) -> List<(PlayId, Play)> {
+  claim result.size <= limit
+  claim every (id, play) in result {
+    plays.row(id) == play and place.0.has(id, play) and -play.score >= place.1
+  }
+
+  claim every j in 0..result.size {
+    every i in 0..j { result[i].1.score >= result[j].1.score }
+  }
+
+  places_on(plays, place.0).after(place_prefix(place)).limit(limit).to_list()
 }
 
 fn count_before(plays: Plays, place: Place) -> Size {
@@ -201,6 +243,8 @@ fn count_before(plays: Plays, place: Place) -> Size {
 }
 
 fn place_at(plays: Plays, board: Board, skipped: Size) -> Place {
+  claim result.0 == board
+
   score = max_score
     - Int(highest(max_score, n => count_above(plays, board, max_score - Int(n)) <= skipped))
   time = highest(u64(max_time), n => count_before(plays, (board, -score, Int(n))) <= skipped)

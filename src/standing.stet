@@ -1,5 +1,8 @@
 // Works out where a play stands on its boards.
-import ./board { Board, Ranking, Season, are_comparable, local_board, season_of, world_board }
+import ./bests { is_best, only_bests_are_ranked }
+import ./board {
+  Board, Ranking, Season, are_comparable, have_one_player, local_board, season_of, world_board,
+}
 import ./places {
   Plays, board_size, count_above, plays_above, plays_from, plays_on, store_counts_right,
   store_repeats_none, top_score,
@@ -45,7 +48,7 @@ spec fn local_field(plays: Plays, venue: Venue, mine: Play) -> [(PlayId, Play)] 
 }
 
 // A rank is exactly one more than the number of higher scores.
-spec fn rank_in(field: [(PlayId, Play)], score: Int) -> Int {
+pub spec fn rank_in(field: [(PlayId, Play)], score: Int) -> Int {
   1 + field.count(((_, other)) => other.score > score)
 }
 
@@ -144,6 +147,16 @@ proof fn boards_hold_the_fields(plays: Plays, id: PlayId, play: Play) {
 // ## Ranks
 
 pub fn standings_among(state: State, ranking: Ranking, id: PlayId) -> Standings {
+  claim if ranking is :plays {
+    any standings_of(plays, ranked) returned standings {
+      identical(plays, state.plays) and ranked == id and identical(result, standings)
+    }
+  } else {
+    any player_standings_of(given, ranked) returned standings {
+      identical(given, state) and ranked == id and identical(result, standings)
+    }
+  }
+
   match ranking {
     :plays => standings_of(state.plays, id)
     :players => player_standings_of(state, id)
@@ -153,6 +166,8 @@ pub fn standings_among(state: State, ranking: Ranking, id: PlayId) -> Standings 
 // The play has to have been entered. It's read from the state, since a resent copy may have another
 // time.
 fn standings_of(plays: Plays, id: PlayId) -> Standings {
+  claim result.best is none
+
   // The season is the saved play's.
   claim plays.row(id) is some(saved) and result.season == season_of(saved.played_at)
 
@@ -184,8 +199,27 @@ fn standings_of(plays: Plays, id: PlayId) -> Standings {
 
 // The standings of the best of whoever made this play, which has to have been entered.
 fn player_standings_of(state: State, id: PlayId) -> Standings {
+  // What's ranked is this player's best, among the bests alone, and that's the score that's shown.
+  claim if state.bests.are_right_for(state.plays) {
+    any standings_of(among, best_id) returned ranked {
+      identical(among, state.bests.plays)
+        and is_best(state.plays, best_id)
+        and state.plays.row(id) is some(play)
+        and state.plays.row(best_id) is some(best)
+        and have_one_player(id, play, best_id, best)
+        and identical(result, Standings {
+          ..ranked,
+          best: PersonalBest { score: best.score, is_this_play: best_id == id },
+        })
+    }
+  }
+
   play = state.plays.get(id) else panic("the play has been entered")
   (best_id, best) = state.bests.of_player(id, play) else panic("every player has a best")
+  prove if state.bests.are_right_for(state.plays) { is_best(state.plays, best_id) } by {
+    only_bests_are_ranked(state.bests, state.plays, best_id)
+  }
+
   Standings {
     ..standings_of(state.bests.plays, best_id),
     best: PersonalBest { score: best.score, is_this_play: best_id == id },
@@ -243,7 +277,21 @@ fn rivals_behind(plays: Plays, board: Board, id: PlayId, score: Score) -> Rivals
   }
 
   prove if found.all_distinct(row => row.0) { others.size >= found.size - 1 }
-  others.first_items(rivals_each_side).map(((_, other)) => rival_of(plays, board, score, other))
+  nearest = others.first_items(rivals_each_side)
+  prove every j in 0..others.size {
+    every i in 0..j { others[i].1.score >= others[j].1.score }
+  }
+
+  prove every (other_id, other) in plays_on(plays, board) {
+    if other_id != id and other.score <= score and not nearest.has((other_id, other)) {
+      (every (_, near) in nearest { near.score >= other.score })
+        and if store_repeats_none(plays) { nearest.size == 3 }
+    }
+  } by {
+    cases found.has((other_id, other))
+  }
+
+  nearest.map(((_, other)) => rival_of(plays, board, score, other))
 }
 
 fn rival_of(plays: Plays, board: Board, score: Score, other: Play) -> Rival {

@@ -25,7 +25,30 @@ pub State is saved_state.Stored {
     plays_are_kept = after.plays.all_old_rows(before.plays, _ => false)
     kept_plays = tx.keeps_rule("a play is never changed or removed", plays_are_kept)
     proved require kept_plays
+
+    if not tx.skips_proof {
+      proved require if before.is_valid() { after.is_valid() }
+      proved require if before.has_all_bests() { after.has_all_bests() }
+    }
   }
+}
+
+// The bests are right, apart from any old plays that have yet to be offered.
+spec fn State.is_valid(self) -> Bool {
+  @bests.has_one_each() and @bests.are_among(@plays) and every id: PlayId {
+    if @plays.row(id) is some(play) { @bests.covers(id, play) or @has_yet_to_offer(id) }
+  }
+}
+
+spec fn State.has_yet_to_offer(self, id: PlayId) -> Bool {
+  @next_to_offer is some(next) and next <= id
+}
+
+// This is what the store makes of an earlier build's data, or of none.
+pub proof fn starts_out_valid(plays: Plays) { claim State { plays }.is_valid() }
+
+pub proof fn bests_are_right_once_found(state: State) {
+  claim if state.is_valid() and state.has_all_bests() { state.bests.are_right_for(state.plays) }
 }
 
 // ## Entering a play
@@ -100,6 +123,8 @@ pub fn State.enter(edit self, id: PlayId, play: Play, now: Moment) -> Verdict {
   claim (result is :resent) == (old self).has_copy_of(id, play)
   claim (result is :number_taken) == (old self).has_other_than(id, play)
 
+  claim if (old self).is_valid() { @is_valid() }
+
   verdict = @judge(id, play, now)
   if verdict is :new {
     @plays.insert(id, play)
@@ -114,7 +139,54 @@ pub fn State.enter(edit self, id: PlayId, play: Play, now: Moment) -> Verdict {
 pub fn State.has_all_bests(self) -> Bool { @next_to_offer is none }
 
 pub fn State.offer_next_play(edit self) {
+  claim if (old self).is_valid() { @is_valid() }
+  claim if (old self).has_all_bests() { @has_all_bests() }
+
   id = @next_to_offer else return
   if @plays.get(id) is some(play) { @bests.offer(id, play) }
-  @next_to_offer = @plays.all().after(id).limit(1).keys().first()
+  @next_to_offer = id_after(@plays, id)
+}
+
+fn id_after(plays: Plays, id: PlayId) -> PlayId? {
+  // No play is skipped.
+  claim every other: PlayId {
+    if plays.row(other) is not none and other > id { result is some(next) and next <= other }
+  }
+
+  later = plays.all().after(id_prefix(id))
+  prove every other: PlayId {
+    if plays.row(other) is not none and other > id { later.plan.rows.get(other) is not none }
+  }
+
+  spec rows = later.plan.rows
+  found = later.limit(1).keys()
+  prove every other: PlayId {
+    if rows.get(other) is not none and not found.has(other) { found.size == 1 and found[0] < other }
+  }
+
+  found.first()
+}
+
+fn id_prefix(id: PlayId) -> store.Prefix<PlayId> {
+  claim every other: PlayId {
+    if other > id { comes_after(other, result) }
+  } by {
+    higher_ids_come_later(id, other)
+  }
+
+  id
+}
+
+spec fn comes_after(id: PlayId, prefix: store.Prefix<PlayId>) -> Bool {
+  not prefix.follows(id) and not prefix.covers(id)
+}
+
+proof fn higher_ids_come_later(id: PlayId, other: PlayId) {
+  claim if other > id { comes_after(other, id) }
+
+  prove if other.venue > id.venue { comes_after(other, id) }
+  prove if other.venue == id.venue and other.cabinet > id.cabinet { comes_after(other, id) }
+  prove if other.venue == id.venue and other.cabinet == id.cabinet and other.number > id.number {
+    comes_after(other, id)
+  }
 }

@@ -1,6 +1,7 @@
 // Finds the bests among plays that were saved before there were boards of players.
 import server/rules
-import ./state { database }
+import server/saved_state { Database }
+import ./state { State, database }
 
 const batch_size = 5_000
 
@@ -11,6 +12,10 @@ const batch_size_when_full = 10
 // If this fails or is stopped, the next start carries on from there. Once it has finished, it never
 // writes again.
 pub fn find_missing_bests() {
+  claim if succeeds {
+    last Database<State>.state returned saved and saved.has_all_bests()
+  }
+
   find_in_batches(batch_size) catch _ { find_in_batches(batch_size_when_full) }
 }
 
