@@ -1,5 +1,5 @@
 // Works out where a play stands on its boards.
-import ./bests { is_best, only_bests_are_ranked }
+import ./bests { is_best }
 import ./board {
   Board, Ranking, Season, are_comparable, have_one_player, local_board, season_of, world_board,
 }
@@ -216,9 +216,7 @@ fn player_standings_of(state: State, id: PlayId) -> Standings {
 
   play = state.plays.get(id) else panic("the play has been entered")
   (best_id, best) = state.bests.of_player(id, play) else panic("every player has a best")
-  prove if state.bests.are_right_for(state.plays) { is_best(state.plays, best_id) } by {
-    only_bests_are_ranked(state.bests, state.plays, best_id)
-  }
+  prove if state.bests.are_right_for(state.plays) { is_best(state.plays, best_id) }
 
   Standings {
     ..standings_of(state.bests.plays, best_id),
@@ -272,10 +270,7 @@ fn rivals_behind(plays: Plays, board: Board, id: PlayId, score: Score) -> Rivals
   // This takes one extra, since the play itself may be among them.
   found = plays_from(plays, board, score, rivals_each_side + 1)
   others = found.filter(((other_id, _)) => other_id != id)
-  prove if store_repeats_none(plays) { found.all_distinct(row => row.0) } by {
-    unfold store_repeats_none(plays)
-  }
-
+  prove if store_repeats_none(plays) { found.all_distinct(row => row.0) }
   prove if found.all_distinct(row => row.0) { others.size >= found.size - 1 }
   nearest = others.first_items(rivals_each_side)
   prove every j in 0..others.size {
@@ -287,8 +282,6 @@ fn rivals_behind(plays: Plays, board: Board, id: PlayId, score: Score) -> Rivals
       (every (_, near) in nearest { near.score >= other.score })
         and if store_repeats_none(plays) { nearest.size == 3 }
     }
-  } by {
-    cases found.has((other_id, other))
   }
 
   nearest.map(((_, other)) => rival_of(plays, board, score, other))

@@ -153,18 +153,7 @@ fn id_after(plays: Plays, id: PlayId) -> PlayId? {
     if plays.row(other) is not none and other > id { result is some(next) and next <= other }
   }
 
-  later = plays.all().after(id_prefix(id))
-  prove every other: PlayId {
-    if plays.row(other) is not none and other > id { later.plan.rows.get(other) is not none }
-  }
-
-  spec rows = later.plan.rows
-  found = later.limit(1).keys()
-  prove every other: PlayId {
-    if rows.get(other) is not none and not found.has(other) { found.size == 1 and found[0] < other }
-  }
-
-  found.first()
+  plays.all().after(id_prefix(id)).limit(1).keys().first()
 }
 
 fn id_prefix(id: PlayId) -> store.Prefix<PlayId> {
