@@ -1,7 +1,7 @@
 # Notes
 
 ## Open questions about the spec
-None.
+- **Should rule 12 hold before a venue's allowance is spent?** It's taken to hold from then on, which is when the ticket measures it. Until then, a table request that's replayed 100,000 times a second gets its 10,000 replies at once. For a page deep in a tie that takes about 2 seconds, in which other venues' cabinets may have to send again, and the allowance is full again after 100 quiet seconds. A replayed play does the same for under a second. A smaller allowance at once would shorten both.
 
 ## Rules that must always hold
 1. My rank is exactly one more than the number of higher scores on that board.
@@ -32,6 +32,7 @@ None.
 - Every play is ranked, so one player may hold several places on a board of plays.
 - A board's order is highest score, earliest time, and then lowest venue, cabinet and play number.
 - A player is one set of initials, byte for byte, at one venue, on any cabinet. Their best is their first play in the board's order, whenever it arrived, and even if it was saved before there were boards of players.
+- The server answers nothing until it has saved the bests of an earlier build's plays, so nobody is shown a wrong best.
 - Every table reply spends from the venue's allowance, and nothing from its limit on new plays. Tables still work while plays can't be saved.
 - A venue may enter 10,000 new plays at once, and 10 a second after that. Any more are told to try later. Resends and plays that couldn't be saved don't count, except while they wait for the disk. A restart gives each venue its 10,000 again.
 - A venue's allowance for replies with any status but 0 is separate from that limit. It never stops a play from being entered, and never holds back a status 0. Only a request signed with the venue's key spends it, and a restart gives it back in full.

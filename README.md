@@ -1,7 +1,9 @@
 # Arcade Score Standing
-A UDP server that answers a finished game with its local and worldwide rank, the nearest rivals and the points needed to pass them.
+A UDP server that answers a finished game with its local and worldwide rank, the nearest rivals and the points needed to pass them. It also keeps personal bests, and lists high-score tables.
 
-A play goes on two boards, its venue's and the world's. There's a pair for each season (a quarter of the year, in UTC), game, difficulty and number of continues. A rank is one more than the number of higher scores on the board, so equal scores share one.
+A play goes on two boards, its venue's and the world's. There's a pair for each season (a quarter of the year, in UTC), game, difficulty and number of continues. A rank is one more than the number of higher scores on the board, so equal scores share one. A board's order is highest score, earliest time, and then lowest venue, cabinet and play number.
+
+Beside every board of plays is a board of players, which has just each player's best: their first play in that order, whenever it arrived. A player is one set of initials, byte for byte, at one venue, on any cabinet. So people who share their initials and a venue count as one player, and someone who plays at two venues counts as two.
 
 ## Running it
 Build it with `stet release`. Then give a venue a key, start the server, and play a few games on the demo cabinet:
@@ -21,9 +23,19 @@ The last one prints the season, and then this for the venue and again for the wo
          3  CY        31,000
       3,500 more would reach rank 1
 
+With `--player`, it shows where the player's best stands among the other players'. With `--table`, it lists ten rows of a board, and enters nothing:
+
+    demo/cabinet.py --key $key --player ANN 20000
+    demo/cabinet.py --key $key --table players
+    demo/cabinet.py --key $key --table plays --world --season 2026 4 --position 11
+
 Each line of the venues file has a venue's number and a key of 64 hex digits, and `#` begins a comment. Keep it secret. If two venues have one key, in either case of hex digits, the server names both lines and exits with code 2. To add a venue or replace a key, edit it and restart the server. SIGTERM stops the server cleanly.
 
-Plays are saved in the data folder before they're answered, and are also all kept in memory. With 2 million on one worldwide board, one core took about 8,000 new plays a second in 200 MB, and restarted in 3 seconds. Nothing removes old seasons or a cheat's scores, and one venue at its limit adds about 100 MB a day.
+Plays are saved in the data folder before they're answered, and are also all kept in memory. With 2 million by 100,000 players on one worldwide board, one core took about 6,000 new plays a second in 210 MB, and restarted in 4 seconds. Nothing removes old seasons or a cheat's scores, and one venue at its limit adds about 100 MB a day, or 200 MB if every play is by a new player.
+
+A board of 500,000 plays, of which 100,000 had one score and time and 10,000 were one player's, took 75 MB. Its first page, its last and that player's standing were each answered in under 0.2 ms, and a page deep in the tie in 0.3 ms.
+
+The first start on data from before there were boards of players finds and saves the bests, before it listens. That added about 3 seconds for those 500,000 plays, and needs room on the disk and about 120 bytes of memory for each best. Without that room, the server says so and exits with code 1. Nothing is lost, and the next start carries on from there. Earlier builds can't open the data afterward, so copy it first if you may want to go back.
 
 The server's memory limit is `STET_MEMORY`, as in `STET_MEMORY=2G`, or else its container's or machine's. Once the plays fill 75% of that, every venue's new plays get status 5, try later, and the log says that memory is full. No saved play is lost, and resends still get their standings. Each status 5 spends from its venue's allowance (below), so cabinets that keep trying may get no reply. To take new plays again, restart the server with more memory.
 
@@ -37,6 +49,16 @@ These assume that the library's store works as it says. They're about requests t
 - Each rival is another play on that board, and no play that's left out has a nearer score on that side. Both lists have the nearest first. The points to pass one are enough, and one fewer would only tie.
 - A list with fewer than three rivals has the initials and score of every play on that side. For those behind, this takes it as given that the store's walk along a board meets each play once. That no play is shown twice, and that two with the same initials and score are both shown, are only tested.
 
+**Players**
+- The boards of players have each player's best, as it was saved, and no other play. Every change keeps that true. On an earlier build's data it's true once the bests have been found, and the server doesn't listen until then.
+- A player's standing is their best's, worked out among the bests alone, so all of the above holds for it. It gives that best's score, and says that it's this play exactly when it is.
+
+**Tables**
+- A table is for the season that was asked for, or else that of the time it's given. That this is the server's time is only tested.
+- Each row shows a saved play, or a best, on the board that was asked for. Its rank and the board's size are as in a standing, and also stop at the store's count.
+- **Which rows are on a page is only tested:** that it begins at its position, has ten rows or all that remain, keeps ties in order, and skips and repeats none.
+- A table request saves nothing, and doesn't touch the venue's limit on new plays.
+
 **Entering a play**
 - A valid play that reaches the store is entered exactly when its number is unused, its time is in 2020 or later and at most 5 minutes ahead, and its season has begun. No play is ever changed or removed.
 - Status 0 is only given once the change that entered the play is on disk.
@@ -45,31 +67,32 @@ These assume that the library's store works as it says. They're about requests t
 - A venue's limit is charged once for each of its plays that gets status 0, and any other charge is refunded.
 
 **Datagrams**
-- A datagram that's been received is only answered or entered if it has the request's layout below, padding included, and is signed with its own venue's key. Every such request is answered, unless its venue's allowance refuses the reply. Receiving it, and reading the keys from the venues file, are only tested.
+- A datagram that's been received is only answered or entered if it has a request's layout below, padding included, and is signed with its own venue's key. Every such request is answered, unless its venue's allowance refuses the reply. Receiving it, and reading the keys from the venues file, are only tested.
 - No two venues that the server runs with have one key. That a file with such a pair is reported by its line numbers, and that any other good file is accepted, are only tested.
-- Each reply with any status but 0 spends one from its own venue's allowance, and a resend does so before its standing is worked out. Nothing but a request that the venue signed spends from it. It isn't asked until a valid play has had its chance to be entered, and never holds back a status 0.
+- Each reply with any status but 0 spends one from its own venue's allowance, and a resend or a table request does so before its standing or page is worked out. Nothing but a request that the venue signed spends from it. It isn't asked until a valid play has had its chance to be entered, and never holds back a status 0.
 - Every bit of a request's fields is passed on, and status 4 is given exactly when one is out of range.
 - A reply has the layout below, and goes to the sender. There's at most one, which is smaller than the request. The key is used for its signature, which is all that's added to the answer. That its time comes from the server's clock is only tested.
 
 ## What's checked at run time
 - The store tests every change again for a play that's been changed or removed.
-- A standing is only shown if the play is found among the saved ones.
+- A standing is only shown if the play is found among the saved ones, and for a player's, if they have a best.
 - The search for a milestone's points first checks that the board's top score reaches it.
 
 ## What's only tested
-- Ranks, rivals and the choice of milestone are compared with a plain list of plays, on generated games and on boards full of ties. test/run.py checks them again on the built server, with 30,000 plays, after killing it.
+- Ranks, rivals and the choice of milestone are compared with a plain list of plays, on generated games and on boards full of ties. So are players' bests and standings, and every table from every position. test/run.py checks them again on the built server, with 30,000 plays, after killing it.
 - On a simulated network and disk: the whole server against a plain list, copies of a play that race each other, and that an answered play survives crashes, power failures and a full disk. Plays that differ in any one bit of their rules or numbers are still told apart after a restart.
-- That data from an earlier build, with a play dated 1970, still opens and keeps that play.
+- That data from an earlier build, with a play dated 1970, still opens and keeps that play. That data without bests opens, and that finding them carries on after a start that was cut short or a full disk.
+- That tables are answered while the disk is full.
 - The sizes of a venue's limit on new plays and of its allowance for replies, that venues' allowances are counted apart, and that a restart gives them back.
 - That no key is written to the log, and that a failure to save is logged once a minute.
 
 ## The protocol
-A cabinet sends one datagram for a play, and sends it again until it gets an answer. Numbers are unsigned and big-endian, and times are seconds since 1970. A signature is the HMAC-SHA-256 of all the bytes before it, under the venue's key.
+A cabinet sends one datagram for a play or a table, and sends it again until it gets an answer. Numbers are unsigned and big-endian, and times are seconds since 1970. A signature is the HMAC-SHA-256 of all the bytes before it, under the venue's key.
 
 ### Request: exactly 480 bytes
 | Bytes | Field |
 |-:|-|
-| 5 | `PLAY`, and the version, 1 |
+| 5 | `PLAY`, and the version: 1 for the play's standing, or 2 for its player's |
 | 4 | venue, from 1 |
 | 4 | cabinet, within the venue |
 | 8 | play number, which the cabinet never uses twice |
@@ -82,18 +105,21 @@ A cabinet sends one datagram for a play, and sends it again until it gets an ans
 | 398 | zeros, so that no reply is larger than its request |
 | 32 | signature |
 
-Anything else gets no reply, and nor does an unknown venue or a wrong signature.
+Anything else gets no reply, and nor does an unknown venue or a wrong signature. Both versions are entered and refused alike, and a copy in either is a resend.
 
 ### Reply
 | Bytes | Field |
 |-:|-|
-| 5 | `RANK`, and the version, 1 |
+| 5 | `RANK`, and the request's version |
 | 16 | venue, cabinet and play number, as they were sent |
 | 8 | the server's time |
 | 1 | status |
 | 3 | with status 0 or 1: the season's year (2) and quarter (1) |
+| 9 | with status 0 or 1, in version 2 alone: the player's best score in that season and under those rules (8), and 1 if this play is that best, or else 0 (1) |
 | varies | with status 0 or 1: the standing at the venue, and then the worldwide one |
 | 32 | signature |
+
+In version 2, the standings are the best's, on the boards of players, and points count from the best. All of a reply is as of now, even for a resend.
 
 | Status | Meaning | What the cabinet does |
 |-:|-|-|
@@ -110,16 +136,49 @@ A slow clock that reads 2020 or later can't be told from a late play. Its plays 
 
 Each venue has an allowance for replies with any status but 0: 10,000 at once, and 100 a second after that. Once it's spent, a request that would get such a reply gets none, and its cabinet sends it again as usual. New plays are still entered, and get their status 0.
 
-So someone who captures a request and replays it, which takes no key, can delay that one venue's resends and refusals for as long as they keep it up. Once the allowance is spent, other venues are answered as promptly as under the same number of wrongly signed datagrams: in about a millisecond, measured at 100,000 a second. The exception is while the disk is failing, when replays of a play that isn't saved yet can crowd out other venues' resends.
+So someone who captures a request and replays it, which takes no key, can delay that one venue's resends, refusals and tables for as long as they keep it up. Once the allowance is spent, other venues are answered as promptly as under the same number of wrongly signed datagrams: in about a millisecond, measured at 100,000 a second, with a play and with a page deep in a tie. Spending it took under a second with the play and 2 seconds with the page, and until then other venues' datagrams may be dropped. The other exception is while the disk is failing, when replays of a play that isn't saved yet can crowd out other venues' resends.
 
 ### Standing
 | Bytes | Field |
 |-:|-|
 | 8 | rank |
-| 8 | plays on the board, counting this one |
+| 8 | plays or players on the board, counting this one |
 | 8 | the next milestone, or 0 in first place. It's the nearest better rank of 1, 3, 10, 25, 50, 100, 250, 500, 1,000 and so on |
 | 8 | the points needed to reach it, for which a tie is enough |
 | 1 + 27 each | a count, and up to 3 rivals with higher scores, nearest first |
 | 1 + 27 each | a count, and up to 3 rivals with equal or lower scores, nearest first |
 
 A rival is its initials (3), score (8), rank (8) and the points needed to pass it (8). That's 1 for a tie, and 0 for a lower score.
+
+### Table request: exactly 480 bytes
+| Bytes | Field |
+|-:|-|
+| 5 | `LIST`, and the version, 1 |
+| 4 | venue, from 1 |
+| 4 | cabinet |
+| 8 | any number, which is only echoed |
+| 3 | the season's year (2) and quarter (1), or both 0 for the server's current season |
+| 4 | game |
+| 4 | difficulty settings |
+| 2 | continues bought |
+| 1 | 0 for the asking venue's board, or 1 for the world's |
+| 1 | 0 for plays, or 1 for players |
+| 8 | the first position wanted, from 1. Positions count rows, so ties share a rank but never a position |
+| 404 | zeros |
+| 32 | signature |
+
+### Table reply
+| Bytes | Field |
+|-:|-|
+| 5 | `ROWS`, and the version, 1 |
+| 16 | venue, cabinet and number, as they were sent |
+| 8 | the server's time |
+| 1 | status, 6 or 4 |
+| 3 | with status 6: the season's year (2) and quarter (1) |
+| 8 | with status 6: the board's size |
+| 1 + 31 each | with status 6: a count, and the ten rows from that position, or all that remain |
+| 32 | signature |
+
+A row is its initials (3), score (8), rank (8), venue (4) and the time that it was played (8). An empty board, or a position past the end, gets status 6 and no rows. Status 4 is for position 0, a choice over 1, or, unless both are 0, a year outside 1970 to 9999 or a quarter outside 1 to 4.
+
+Every table reply spends from the venue's allowance. Tables still work while plays can't be saved.
