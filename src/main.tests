@@ -971,7 +971,7 @@ test "whatever fails, a play is saved together with its player's new best" {
   with_server(() => {
     first = game_by(1, "ACE", 500)
     _ = send(first)
-    _ = simulate(() => try_send(game_by(2, "ACE", 900)))
+    _ = simulate(() => try_send(game_by(2, "ACE", 900), "second"))
 
     power_loss()
     start([])
