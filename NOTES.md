@@ -1,7 +1,7 @@
 # Notes
 
 ## Open questions about the spec
-- **Should rule 12 hold before a venue's allowance is spent?** It's taken to hold from then on, which is when the ticket measures it. Until then, a table request that's replayed 100,000 times a second gets its 10,000 replies at once. For a page deep in a tie that takes about 2 seconds, in which other venues' cabinets may have to send again, and the allowance is full again after 100 quiet seconds. A replayed play does the same for under a second. A smaller allowance at once would shorten both.
+- **Is it all right that a top 20 takes two requests?** A cabinet may ask for up to 20 rows, but a reply has at most 13, which make 477 bytes. 14 rows would make 508 and 20 would make 694, for a request of 480. Someone who replayed it from a forged address would then have the server send their victim more than they sent, against rules 7 and 12. So a request for 14 to 20 gets status 6 and up to 13 rows, and the cabinet asks again for the rest. Twenty in one reply would need a longer request or shorter rows.
 
 ## Rules that must always hold
 1. My rank is exactly one more than the number of higher scores on that board.
@@ -14,8 +14,10 @@
 8. Someone who replays one venue's requests gets no more replies than its allowance, and spends nothing of another venue's.
 9. Nobody can enter a score for my venue with another venue's key.
 10. On a board of players I appear exactly once, with my best, and my rank is one more than the number of players with a higher best.
-11. Paging through an unchanging board shows each row exactly once, with the rank that its standing gives.
-12. Reading tables changes no board, and can't be used to flood anyone or crowd out another venue.
+11. Paging through an unchanging board shows each row exactly once, with the rank that its standing gives, even if I change the rows wanted from page to page.
+12. Reading tables changes no board, and can't be used to flood anyone or, once the venue's allowance is spent, to crowd out another venue.
+13. I never get more rows than I asked for.
+14. A cabinet that sends 0 for the rows wanted gets just the replies that it got when that byte was padding.
 
 ## Other rules
 - A season is a calendar quarter in UTC, and never closes. A play's season goes by the time that its cabinet gives for the end of the game.
@@ -33,8 +35,9 @@
 - A board's order is highest score, earliest time, and then lowest venue, cabinet and play number.
 - A player is one set of initials, byte for byte, at one venue, on any cabinet. Their best is their first play in the board's order, whenever it arrived, and even if it was saved before there were boards of players.
 - The server answers nothing until it has saved the bests of an earlier build's plays, so nobody is shown a wrong best.
-- Every table reply spends from the venue's allowance, and nothing from its limit on new plays. Tables still work while plays can't be saved.
+- Every table reply spends one from the venue's allowance, however many rows it has, and nothing from its limit on new plays. Tables still work while plays can't be saved.
 - A venue may enter 10,000 new plays at once, and 10 a second after that. Any more are told to try later. Resends and plays that couldn't be saved don't count, except while they wait for the disk. A restart gives each venue its 10,000 again.
 - A venue's allowance for replies with any status but 0 is separate from that limit. It never stops a play from being entered, and never holds back a status 0. Only a request signed with the venue's key spends it, and a restart gives it back in full.
+- A replay may crowd out other venues for the second or two before it has spent its venue's allowance. The owner accepts that, and the allowance keeps its size.
 - While plays can't be saved, the server logs why once a minute, however many are told to try later. The store adds its own lines for each write that the disk fails.
 - A venue's share of a failing disk is unlimited, so every copy of a play that isn't saved yet is tried on the disk.
