@@ -144,6 +144,7 @@ pub data Listing {
   world: u8 = 1,
   players: u8 = 1,
   position: u64 = 1,
+  rows: u8 = 0,
 }
 
 pub data Row { initials: Text, score: u64, rank: u64, venue: u32, played_at: u64 }
@@ -159,6 +160,7 @@ pub fn Listing.message(self) -> List<u8> {
   out.put_be16(@continues)
   out.extend([@world, @players])
   out.put_be64(@position)
+  out.push(@rows)
   out.grow_to(448, 0)
   out
 }

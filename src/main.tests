@@ -6,7 +6,7 @@ import server/scenarios {
   wait, write_file,
 }
 import ./cabinet {
-  Game, Listing, Reply, Rival, Standings, Status, key_of, list, scene_start, send, send_bytes,
+  Game, Listing, Reply, Rival, Row, Standings, Status, key_of, list, scene_start, send, send_bytes,
   signed_by, try_list, try_send, venues_file,
 }
 
@@ -239,7 +239,7 @@ test "a signed request whose padding isn't all zeros gets no reply, and isn't en
   with_server(() => {
     // The second would be told that it's invalid, if its padding were right.
     for game in [Game { number: 1 }, Game { number: 1, played_at: u64.max_value() }] {
-      for (at, byte) in [(50, 1), (200, 7), (447, 128)] {
+      for (at, byte) in [(50, 1), (50, 5), (200, 7), (447, 128)] {
         var message = game.message()
         message[at] = u8(byte)
         expect send_bytes(signed_by(1, message)).is_empty()
@@ -490,6 +490,7 @@ test "a table request with a field out of range is refused" {
       Listing { year: 0, quarter: 1 },
       Listing { year: 1969, quarter: 1 },
       Listing { year: 10_000, quarter: 1 },
+      Listing { position: 0, rows: 5 },
     ] {
       expect try_list(listing)?.status == :invalid
     }
@@ -500,11 +501,11 @@ test "a table request with a field out of range is refused" {
 
 test "a table request gets no reply unless it's whole, padded with zeros and signed by its venue" {
   with_server(() => {
-    message = Listing { position: each(0, 1) }.message()
+    message = Listing { position: each(0, 1), rows: each(0, 5, 21) }.message()
     expect send_bytes(signed_by(2, message)).is_empty()
     expect send_bytes(signed_by(1, message[..447])).is_empty()
     expect send_bytes(signed_by(1, concat(["LIST\x02", message[5..]]))).is_empty()
-    for at in [44, 49, 50, 447] {
+    for at in [45, 49, 50, 447] {
       expect send_bytes(signed_by(1, concat([message[..at], [1], message[at + 1..]]))).is_empty()
     }
 
@@ -552,6 +553,110 @@ test "every table is the same after a restart, and while the disk is full" {
     power_loss()
     start([])
     expect list(listing) == before
+  })
+}
+
+// ## The rows wanted
+
+fn send_fifteen() {
+  for number, (initials, score) in [
+    ("AAA", 900),
+    ("AAA", 800),
+    ("BBB", 700),
+    ("CCC", 600),
+    ("DDD", 600),
+    ("EEE", 600),
+    ("FFF", 500),
+    ("GGG", 450),
+    ("HHH", 400),
+    ("III", 350),
+    ("JJJ", 300),
+    ("KKK", 250),
+    ("LLL", 200),
+    ("MMM", 150),
+  ] {
+    expect send(game_by(u64(number), initials, u64(score))).status == :entered
+  }
+
+  expect send(Game { ..game_by(14, "NNN", 100), venue: 2 }).status == :entered
+}
+
+fn world_plays(position: u64, rows: u8) -> Listing { Listing { players: 0, position, rows } }
+
+test "a table has the rows wanted, or all that remain" {
+  with_server(() => {
+    send_fifteen()
+    expect table_of(world_plays(1, rows: 5))
+      == "2027-Q1, 15: #1 AAA 900 @1, #2 AAA 800 @1, #3 BBB 700 @1, #4 CCC 600 @1, #4 DDD 600 @1"
+    expect table_of(world_plays(6, rows: 3))
+      == "2027-Q1, 15: #4 EEE 600 @1, #7 FFF 500 @1, #8 GGG 450 @1"
+    expect list(world_plays(9, rows: 12)).rows.map(row => row.initials).join(" ")
+      == "HHH III JJJ KKK LLL MMM NNN"
+
+    expect list(world_plays(1, rows: 12)).rows.size == 12
+    expect table_of(world_plays(1, rows: 12)).ends_with("#12 KKK 250 @1")
+    expect table_of(world_plays(5, rows: 1)) == "2027-Q1, 15: #4 DDD 600 @1"
+    expect table_of(world_plays(16, rows: 1)) == "2027-Q1, 15:"
+  })
+}
+
+test "a venue's own table of players has the rows wanted too" {
+  with_server(() => {
+    send_fifteen()
+    eleven = Listing { world: 0, rows: 11 }
+    expect list(eleven).rows.size == 11
+    expect table_of(eleven).starts_with("2027-Q1, 13: #1 AAA 900 @1, #2 BBB 700 @1,")
+    expect table_of(eleven).ends_with("#11 KKK 250 @1")
+    expect table_of(Listing { venue: 2, world: 0, rows: 5 }) == "2027-Q1, 1: #1 NNN 100 @2"
+  })
+}
+
+test "0 rows wanted means ten" {
+  with_clock_stopped(() => {
+    send_fifteen()
+    (zero, ten) = (world_plays(1, rows: 0), world_plays(1, rows: 10))
+    expect list(zero).rows.size == 10 and table_of(zero).ends_with("#10 III 350 @1")
+    expect send_bytes(zero.datagram()) == send_bytes(ten.datagram())
+  })
+}
+
+test "a request for over 20 rows is refused, even on an empty board" {
+  with_server(() => {
+    send_fifteen()
+    for rows in u8(21)..=255 {
+      expect try_list(world_plays(1, rows))?.status == :invalid
+      expect try_list(Listing { year: 9999, quarter: 4, rows })?.status == :invalid
+    }
+  })
+}
+
+test "a reply stops at 13 rows, so that it's smaller than its request" {
+  with_server(() => {
+    send_fifteen()
+    for rows in u8(1)..=20 {
+      listing = world_plays(1, rows)
+      expect list(listing).rows.size == min(rows, 13)
+      expect send_bytes(listing.datagram()).size < listing.datagram().size
+    }
+
+    expect table_of(world_plays(14, rows: 20)) == "2027-Q1, 15: #14 MMM 150 @1, #15 NNN 100 @2"
+  })
+}
+
+test "paging shows each row once, even if the rows wanted change from page to page" {
+  with_server(() => {
+    send_fifteen()
+    whole = list(world_plays(1, rows: 0)).rows + list(world_plays(11, rows: 0)).rows
+    for first in u8(0)..=20 {
+      for second in u8(0)..=20 {
+        var seen = List<Row>()
+        for rows in [first, second, 20] {
+          seen.append(list(world_plays(u64(1 + seen.size), rows)).rows)
+        }
+
+        expect seen == whole
+      }
+    }
   })
 }
 
@@ -664,6 +769,19 @@ test "table replies spend their own venue's allowance, and not its limit on new 
     expect try_send(game) is none
     expect send(Game { ..game, number: 2 }).status == :entered
     expect list(Listing { venue: 2 }).board_size == 1
+  })
+}
+
+test "a table reply spends one from the allowance, however many rows it has" {
+  with_clock_stopped(() => {
+    send_fifteen()
+    power_loss()
+    start([])
+
+    listing = world_plays(1, rows: each(1, 12))
+    for _ in 0..10_000 { expect list(listing).rows.size == listing.rows }
+
+    expect try_list(listing) is none
   })
 }
 

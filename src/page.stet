@@ -5,12 +5,15 @@ import ./play { Initials, Play, PlayId, Rules, Score, UnixTime, Venue }
 import ./standing { rank_in, rank_of }
 import ./state { State }
 
-const rows_per_page = 10
+// One more row would make a reply larger than its request, and so of use for flooding a forged
+// address. A cabinet that wants more asks again.
+const max_rows_per_page = 13
 
 pub type Scope = local | world
 
 // Positions count rows, so ties share a rank but never a position.
 pub type Position = u64 where it >= 1
+pub type RowsWanted = u8 where 1 <= it <= 20
 
 pub data Query {
   season: Season?,  // none for the current one
@@ -18,10 +21,11 @@ pub data Query {
   scope: Scope,
   ranking: Ranking,
   first: Position,
+  rows_wanted: RowsWanted,
 }
 
 pub data Row { initials: Initials, score: Score, rank: Size, venue: Venue, played_at: UnixTime }
-pub type Rows = List<Row> where it.size <= rows_per_page
+pub type Rows = List<Row> where it.size <= max_rows_per_page
 pub data Page { season: Season, board_size: Size, rows: Rows }
 
 // The plays that a query is about. This knows nothing of boards or the index.
@@ -67,13 +71,16 @@ pub fn page_for(state: State, asker: Venue, query: Query, now: UnixTime) -> Page
   }
 
   prove identical(plays_on(plays, board), query.field(plays, asker, board.season))
+  limit = min(query.rows_wanted, max_rows_per_page)
   match query.ranking {
-    :plays => page_of(state.plays, board, query.first)
-    :players => page_of(state.bests.plays, board, query.first)
+    :plays => page_of(state.plays, board, query.first, limit)
+    :players => page_of(state.bests.plays, board, query.first, limit)
   }
 }
 
-fn page_of(plays: Plays, board: Board, first: Position) -> Page {
+fn page_of(plays: Plays, board: Board, first: Position, limit: u8) -> Page {
+  require limit <= max_rows_per_page
+
   claim result.season == board.season and result.is_from(plays_on(plays, board))
   claim if store_counts_right(plays) { result.is_ranked_in(plays_on(plays, board)) }
 
@@ -82,7 +89,7 @@ fn page_of(plays: Plays, board: Board, first: Position) -> Page {
     return Page { season: board.season, board_size: size, rows: [] }
   }
 
-  found = plays_at(plays, board, Size(first - 1), rows_per_page)
+  found = plays_at(plays, board, Size(first - 1), limit)
   rows = found.map(((id, play)) => row_of(plays, board, id, play))
   Page { season: board.season, board_size: size, rows }
 }

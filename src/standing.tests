@@ -119,7 +119,7 @@ fn model_rows(board: [Game]) -> List<Row> {
   })
 }
 
-// Reads the four tables that this game is ranked in, from every position.
+// Reads the four tables that this game is ranked in, from every position and in several lengths.
 fn expect_tables(state: State, games: [Game], mine: Game) {
   world = model_world(games, mine)
   local = world.filter(game => game.id.venue == mine.id.venue)
@@ -127,16 +127,20 @@ fn expect_tables(state: State, games: [Game], mine: Game) {
     for ranking in Ranking.all {
       rows = model_rows(if ranking is :players { model_bests(board) } else { board })
       for skipped in 0..=rows.size {
-        query = Query {
-          season: none,
-          rules: mine.play().rules,
-          scope,
-          ranking,
-          first: u64(skipped + 1),
-        }
+        for wanted in [10, 1 + skipped % 20] {
+          query = Query {
+            season: none,
+            rules: mine.play().rules,
+            scope,
+            ranking,
+            first: u64(skipped + 1),
+            rows_wanted: u8(wanted),
+          }
 
-        shown = page_for(state, mine.id.venue, query, mine.when.time)
-        expect shown.board_size == rows.size and shown.rows == rows[skipped..].first_items(10)
+          shown = page_for(state, mine.id.venue, query, mine.when.time)
+          expect shown.board_size == rows.size
+          expect shown.rows == rows[skipped..].first_items(wanted).first_items(13)
+        }
       }
     }
   }

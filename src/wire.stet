@@ -1,7 +1,7 @@
 // The datagrams. README.md has their layouts.
 import cursor
 import ./board { Quarter, Ranking, Season }
-import ./page { Page, Position, Query, Row, Rows, Scope }
+import ./page { Page, Position, Query, Row, Rows, RowsWanted, Scope }
 import ./play { Initials, Play, PlayId, Rules, Score, UnixTime, Venue }
 import ./standing { PersonalBest, Rival, Rivals, Standing, Standings }
 import ./venues
@@ -17,7 +17,7 @@ table version_for(ranking: Ranking) -> u8 {
 // forged address.
 pub const request_size = 480
 const play_end = 50
-const query_end = 44
+const query_end = 45
 const padding_end = request_size - venues.signature_size
 
 // The play or the query is none if one of its fields is out of range.
@@ -39,7 +39,7 @@ pub type Answer = entered(Standings) | resent(Standings) | listed(Page) | refuse
 
 // These give README.md's layout by position.
 pub spec fn is_request(bytes: [u8]) -> Bool {
-  padding_start = if asks_for_page(bytes) { 44 } else { 50 }
+  padding_start = if asks_for_page(bytes) { 45 } else { 50 }
   bytes.size == 480
     and (asks_for_page(bytes)
       or asks_for_standing(bytes, :plays)
@@ -74,7 +74,7 @@ pub spec fn has_play(bytes: [u8], play: Play) -> Bool {
 }
 
 pub spec fn has_query(bytes: [u8], query: Query) -> Bool {
-  bytes.size >= 44
+  bytes.size >= 45
     and (query.season?.year else 0) == big_endian(bytes[21..23])
     and (query.season?.quarter else 0) == bytes[23]
     and (if query.season is some(season) { 1970 <= season.year <= 9999 })
@@ -84,6 +84,7 @@ pub spec fn has_query(bytes: [u8], query: Query) -> Bool {
     and (bytes[34], query.scope) is (0, :local) | (1, :world)
     and (bytes[35], query.ranking) is (0, :plays) | (1, :players)
     and query.first == big_endian(bytes[36..44])
+    and query.rows_wanted == (if bytes[44] == 0 { 10 } else { bytes[44] })
 }
 
 // A play or a query is left out only if no valid one has these bytes.
@@ -156,7 +157,13 @@ fn read_query(edit fields: cursor.Cursor) -> Query? {
     scope: try Scope.all.get(fields.u8()),
     ranking: try Ranking.all.get(fields.u8()),
     first: try Position.of(fields.be64()),
+    rows_wanted: try rows_wanted(fields.u8()),
   }
+}
+
+// Cabinets that take this byte for padding send 0, and expect ten rows.
+fn rows_wanted(byte: u8) -> RowsWanted? {
+  if byte == 0 { 10 } else { RowsWanted.of(byte) }
 }
 
 fn named_season(year: u16, quarter: u8) -> Season? {
