@@ -1,5 +1,5 @@
 #!/usr/bin/env python3
-"""A cabinet to try the server with. It prints where one play stands, or a page of a table."""
+"""A cabinet to try the server with. It prints where one play stands, or some rows of a table."""
 import argparse
 import hmac
 import io
@@ -10,8 +10,8 @@ import time
 from collections import namedtuple
 
 Play = namedtuple("Play", "venue cabinet number played_at game difficulty continues score initials")
-Query = namedtuple(
-    "Query", "venue cabinet number year quarter game difficulty continues world players position")
+Query = namedtuple("Query", "venue cabinet number year quarter game difficulty continues "
+                            "world players position rows")
 Reply = namedtuple(
     "Reply", "id server_time status season best local world board_size rows", defaults=[None] * 6)
 Best = namedtuple("Best", "score is_this_play")
@@ -25,7 +25,7 @@ STATUSES = ["entered", "already entered", "number taken", "wrong clock", "invali
 
 def encode(key, request, version=1):
     if isinstance(request, Query):
-        message = struct.pack(">4sBIIQHBIIHBBQ404x", b"LIST", version, *request)
+        message = struct.pack(">4sBIIQHBIIHBBQB403x", b"LIST", version, *request)
     else:
         message = struct.pack(">4sBIIQQIIHQ3s398x", b"PLAY", version, *request)
     return message + hmac.digest(key, message, "sha256")
@@ -94,14 +94,18 @@ def ask(args, request, version=1):
     reply = send((args.host, args.port), args.key, request, version=version)
     if not reply or not reply.season:
         sys.exit(reply.status if reply else "no answer")
-    print(f"{reply.status}, season {reply.season[0]} Q{reply.season[1]}")
     return reply
+
+
+def show_status(reply):
+    print(f"{reply.status}, season {reply.season[0]} Q{reply.season[1]}")
 
 
 def enter_play(args):
     play = Play(args.venue, args.cabinet, args.number, int(time.time()), args.game,
                 args.difficulty, args.continues, args.score, args.initials.ljust(3).encode())
     reply = ask(args, play, version=2 if args.player else 1)
+    show_status(reply)
     if reply.best:
         news = ", set by this game" if reply.best.is_this_play else ""
         print(f"Personal best: {reply.best.score:,}{news}")
@@ -110,10 +114,23 @@ def enter_play(args):
     show("Worldwide", reply.world, play)
 
 
+def ask_for_rows(args, query):
+    """A reply may have fewer rows than were wanted, so this asks for the rest, in its season."""
+    reply = ask(args, query)
+    count = len(reply.rows)
+    if count >= query.rows or query.position + count > reply.board_size:
+        return reply
+    year, quarter = reply.season
+    rest = query._replace(number=(query.number + 1) % 2**64, year=year, quarter=quarter,
+                          position=query.position + count, rows=query.rows - count)
+    return reply._replace(rows=reply.rows + ask_for_rows(args, rest).rows)
+
+
 def list_table(args):
     query = Query(args.venue, args.cabinet, args.number, *args.season, args.game, args.difficulty,
-                  args.continues, args.world, args.table == "players", args.position)
-    reply = ask(args, query)
+                  args.continues, args.world, args.table == "players", args.position, args.rows)
+    reply = ask_for_rows(args, query)
+    show_status(reply)
     scope = "worldwide" if args.world else "here"
     print(f"{args.table.capitalize()} {scope}: {reply.board_size:,}")
     for row in reply.rows:
@@ -129,6 +146,8 @@ def main():
     parser.add_argument("--table", choices=["plays", "players"], help="list a table instead")
     parser.add_argument("--world", action="store_true", help="the world's table, not the venue's")
     parser.add_argument("--position", type=int, default=1, help="the table's first row")
+    parser.add_argument("--rows", type=int, choices=range(21), default=0, metavar="ROWS",
+                        help="how many rows to list: 1 to 20, or 0 for ten")
     parser.add_argument("--season", type=int, nargs=2, default=(0, 0), metavar=("YEAR", "QUARTER"),
                         help="the table's season, if it isn't the current one")
     parser.add_argument("--key", type=bytes.fromhex, required=True)

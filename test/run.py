@@ -111,17 +111,40 @@ def check_standings(board, bests=None):
         check_standing(reply.local, local[play.venue], ranked.score)
 
 
+def page_length(query):
+    return min(query.rows or 10, 13)
+
+
 def check_table(board, of_players):
-    """Reads every page of the world's table."""
+    """Reads the whole of the world's table in tens, and again in pages of mixed lengths."""
     rows, ranks = [], {}
     for position, play in enumerate(board, 1):
         rank = ranks.setdefault(play.score, position)
         rows.append((play.initials, play.score, rank, play.venue, play.played_at))
-    queries = [cabinet.Query(rng.randint(1, len(KEYS)), 1, at, 2023, 4, 1, 0, 0, 1, of_players, at)
-               for at in range(1, len(board) + 11, 10)]
+    queries = []
+    for lengths in ([0], range(21)):
+        position = 1
+        while position <= len(board) + 13:
+            query = cabinet.Query(rng.randint(1, len(KEYS)), 1, len(queries), 2023, 4, 1, 0, 0, 1,
+                                  of_players, position, rng.choice(lengths))
+            queries.append(query)
+            position += page_length(query)
     for query, reply in send_all(queries):
+        skipped = query.position - 1
         assert reply.board_size == len(board), reply
-        assert reply.rows == rows[query.position - 1:query.position + 9], query
+        assert reply.rows == rows[skipped:skipped + page_length(query)], query
+
+
+def check_demo_table(board):
+    command = [sys.executable, cabinet.__file__, "--port", str(ADDRESS[1]), "--key", KEYS[1].hex(),
+               "--table", "plays", "--world", "--season", "2023", "4"]
+    last = len(board)
+    for skipped, rows in [(0, 0), (0, 5), (0, 13), (0, 20), (last - 15, 20), (last, 20)]:
+        options = ["--position", str(skipped + 1), "--rows", str(rows)]
+        lines = subprocess.check_output(command + options, text=True, timeout=60).splitlines()
+        expected = [[play.initials.decode(), f"{play.score:,}"]
+                    for play in board[skipped:skipped + (rows or 10)]]
+        assert [line.split()[1:3] for line in lines[2:]] == expected, lines
 
 
 def check_boards(server):
@@ -133,6 +156,7 @@ def check_boards(server):
     check_standings(list(bests.values()), bests)
     check_table(board, of_players=False)
     check_table(list(bests.values()), of_players=True)
+    check_demo_table(board)
 
     assert cabinet.send(ADDRESS, KEYS[plays[0].venue], plays[0]).status == "already entered"
     server.terminate()
