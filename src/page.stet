@@ -57,6 +57,7 @@ spec fn Page.is_ranked_in(self, field: [(PlayId, Play)]) -> Bool {
 pub fn page_for(state: State, asker: Venue, query: Query, now: UnixTime) -> Page {
   spec plays = if query.ranking is :players { state.bests.plays } else { state.plays }
   claim result.season == (query.season else season_of(now))
+  claim result.rows.size <= query.rows_wanted
 
   // Each row is one of the plays that were asked about, with the rank that its standing gives.
   claim result.is_from(query.field(plays, asker, result.season))
@@ -81,6 +82,7 @@ pub fn page_for(state: State, asker: Venue, query: Query, now: UnixTime) -> Page
 fn page_of(plays: Plays, board: Board, first: Position, limit: u8) -> Page {
   require limit <= max_rows_per_page
 
+  claim result.rows.size <= limit
   claim result.season == board.season and result.is_from(plays_on(plays, board))
   claim if store_counts_right(plays) { result.is_ranked_in(plays_on(plays, board)) }
 

@@ -116,6 +116,14 @@ fn handle(socket: net.Socket, venues: Venues, datagram: Datagram) {
       }
   }
 
+  // A cabinet never gets more rows than it asked for, and gets no page if it asked for over 20.
+  claim before wire.encode_reply(_, _, answer) {
+    if answer is :listed(shown) {
+      asked = datagram.bytes[44]
+      asked <= 20 and shown.rows.size <= (if asked == 0 { 10 } else { asked })
+    }
+  }
+
   // Any reply but status 0 is paid for from its own venue's allowance.
   claim before wire.encode_reply(answered, _, answer) {
     answer is :entered(_) or has_paid_for_reply(answered.id.venue)

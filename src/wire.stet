@@ -163,6 +163,8 @@ fn read_query(edit fields: cursor.Cursor) -> Query? {
 
 // Cabinets that take this byte for padding send 0, and expect ten rows.
 fn rows_wanted(byte: u8) -> RowsWanted? {
+  claim (result is none) == (byte > 20)
+
   if byte == 0 { 10 } else { RowsWanted.of(byte) }
 }
 
