@@ -23,10 +23,10 @@ The last one prints the season, and then this for the venue and again for the wo
          3  CY        31,000
       3,500 more would reach rank 1
 
-With `--player`, it shows where the player's best stands among the other players'. With `--table`, it lists ten rows of a board, and enters nothing:
+With `--player`, it shows where the player's best stands among the other players'. With `--table`, it lists ten rows of a board, or 1 to 20 with `--rows`, and enters nothing:
 
     demo/cabinet.py --key $key --player ANN 20000
-    demo/cabinet.py --key $key --table players
+    demo/cabinet.py --key $key --table players --rows 5
     demo/cabinet.py --key $key --table plays --world --season 2026 4 --position 11
 
 Each line of the venues file has a venue's number and a key of 64 hex digits, and `#` begins a comment. Keep it secret. If two venues have one key, in either case of hex digits, the server names both lines and exits with code 2. To add a venue or replace a key, edit it and restart the server. SIGTERM stops the server cleanly.
@@ -56,7 +56,8 @@ These assume that the library's store works as it says. They're about requests t
 **Tables**
 - A table is for the season that was asked for, or else that of the time it's given. That this is the server's time is only tested.
 - Each row shows a saved play, or a best, on the board that was asked for. Its rank and the board's size are as in a standing, and also stop at the store's count.
-- **Which rows are on a page is only tested:** that it begins at its position, has ten rows or all that remain, keeps ties in order, and skips and repeats none.
+- A page never has more rows than were asked for, or more than ten if that was 0. A request for over 20 gets no page.
+- **Which rows are on a page is only tested:** that it begins at its position, has the rows wanted (up to 13) or all that remain, keeps ties in order, and skips and repeats none.
 - A table request saves nothing, and doesn't touch the venue's limit on new plays.
 
 **Entering a play**
@@ -79,7 +80,7 @@ These assume that the library's store works as it says. They're about requests t
 - The search for a milestone's points first checks that the board's top score reaches it.
 
 ## What's only tested
-- Ranks, rivals and the choice of milestone are compared with a plain list of plays, on generated games and on boards full of ties. So are players' bests and standings, and every table from every position. test/run.py checks them again on the built server, with 30,000 plays, after killing it.
+- Ranks, rivals and the choice of milestone are compared with a plain list of plays, on generated games and on boards full of ties. So are players' bests and standings, and every table from every position, in pages of ten and of other lengths. test/run.py checks them again on the built server, with 30,000 plays, after killing it.
 - On a simulated network and disk: the whole server against a plain list, copies of a play that race each other, and that an answered play survives crashes, power failures and a full disk. Plays that differ in any one bit of their rules or numbers are still told apart after a restart.
 - That data from an earlier build, with a play dated 1970, still opens and keeps that play. That data without bests opens, and that finding them carries on after a start that was cut short or a full disk.
 - That tables are answered while the disk is full.
@@ -164,7 +165,8 @@ A rival is its initials (3), score (8), rank (8) and the points needed to pass i
 | 1 | 0 for the asking venue's board, or 1 for the world's |
 | 1 | 0 for plays, or 1 for players |
 | 8 | the first position wanted, from 1. Positions count rows, so ties share a rank but never a position |
-| 404 | zeros |
+| 1 | the most rows wanted: 1 to 20, or 0 for ten. One reply has at most 13 |
+| 403 | zeros |
 | 32 | signature |
 
 ### Table reply
@@ -176,9 +178,11 @@ A rival is its initials (3), score (8), rank (8) and the points needed to pass i
 | 1 | status, 6 or 4 |
 | 3 | with status 6: the season's year (2) and quarter (1) |
 | 8 | with status 6: the board's size |
-| 1 + 31 each | with status 6: a count, and the ten rows from that position, or all that remain |
+| 1 + 31 each | with status 6: a count, and that many rows from that position |
 | 32 | signature |
 
-A row is its initials (3), score (8), rank (8), venue (4) and the time that it was played (8). An empty board, or a position past the end, gets status 6 and no rows. Status 4 is for position 0, a choice over 1, or, unless both are 0, a year outside 1970 to 9999 or a quarter outside 1 to 4.
+The count is the least of the rows wanted, the rows that remain and 13. A reply with 14 would be larger than its request, and so of use for flooding a forged address. A cabinet that wants more asks again from its position plus the count, so a top 20 takes two requests. A short page needn't be the last: the board has ended when the position plus the count is over its size.
 
-Every table reply spends from the venue's allowance. Tables still work while plays can't be saved.
+A row is its initials (3), score (8), rank (8), venue (4) and the time that it was played (8). An empty board, or a position past the end, gets status 6 and no rows. Status 4 is for position 0, a choice over 1, over 20 rows wanted, or, unless both are 0, a year outside 1970 to 9999 or a quarter outside 1 to 4.
+
+Every table reply spends one from the venue's allowance, however many rows it has. Tables still work while plays can't be saved.
