@@ -40,39 +40,42 @@ The first start on data from before there were boards of players finds and saves
 The server's memory limit is `STET_MEMORY`, as in `STET_MEMORY=2G`, or else its container's or machine's. Once the plays fill 75% of that, every venue's new plays get status 5, try later, and the log says that memory is full. No saved play is lost, and resends still get their standings. Each status 5 spends from its venue's allowance (below), so cabinets that keep trying may get no reply. To take new plays again, restart the server with more memory.
 
 ## What's proved
-These assume that the library's store works as it says. They're about requests that run to their end, and one that panics gets no reply.
+The rules below share three gaps:
+- **The library's store is trusted** to work as it says. For a rank or a board's size, it's proved to be asked to count just the right plays. That it counts and lists each of them once is only tested.
+- **The clock is only tested.** The rules hold for whatever time the code takes to be now, and no proof says that this is the server's real time.
+- They're about requests that run to their end. One that panics gets no reply.
 
 **Standings**
-- A play is indexed on its venue's board and the world's, and no others. Two plays meet exactly when their season, game, difficulty and continues match, and on a local board their venue too.
+- A play goes on its venue's board and the world's, and no others. Two plays compete exactly when their season, game, difficulty and continues match, and on a local board their venue too.
 - A standing is worked out from the saved play, and its season is the quarter of that play's time, whatever time a resend gives.
-- Each rank, the player's or a rival's, is one more than the number of higher scores among those plays, and a board's size is their number. The points for a milestone reach its rank, and one fewer doesn't. **This stops at the store's count.** The range of the index that's counted is proved to hold just the right plays. That the store then counts each of them once is only tested, since the library makes no claim about it.
+- Each rank, the player's or a rival's, is one more than the number of higher scores on the board, and a board's size is the number of plays on it.
+- The points for a milestone reach its rank, and one fewer doesn't.
 - Each rival is another play on that board, and no play that's left out has a nearer score on that side. Both lists have the nearest first. The points to pass one are enough, and one fewer would only tie.
-- A list with fewer than three rivals has the initials and score of every play on that side. For those behind, this takes it as given that the store's walk along a board meets each play once. That no play is shown twice, and that two with the same initials and score are both shown, are only tested.
+- A list with fewer than three rivals has the initials and score of every play on that side. That no play is shown twice, and that two with the same initials and score are both shown, are only tested.
 
 **Players**
-- The boards of players have each player's best, as it was saved, and no other play. Every change keeps that true. On an earlier build's data it's true once the bests have been found, and the server doesn't listen until then.
-- A player's standing is their best's, worked out among the bests alone, so all of the above holds for it. It gives that best's score, and says that it's this play exactly when it is.
+- The boards of players always have each player's best, as it was saved, and no other play. On an earlier build's data, the server doesn't listen until it has found the bests.
+- A player's standing is that of their best, among the other players' bests, and follows the rules above. It gives that best's score, and rightly says whether this play set it.
 
 **Tables**
-- A table is for the season that was asked for, or else that of the time it's given. That this is the server's time is only tested.
-- Each row shows a saved play, or a best, on the board that was asked for. Its rank and the board's size are as in a standing, and also stop at the store's count.
+- A table is for the season that was asked for, or else the current one.
+- Each row shows a saved play, or a best, on the board that was asked for. Its rank and the board's size are as in a standing.
 - A page never has more rows than were asked for, or more than ten if that was 0. A request for over 20 gets no page.
-- **Which rows are on a page is only tested:** that it begins at its position, has the rows wanted (up to 13) or all that remain, keeps ties in order, and skips and repeats none.
+- **Which rows are on a page, and their order, are only tested:** that it begins at its position, has the rows wanted (up to 13) or all that remain, is in the board's order, and skips and repeats none.
 - A table request saves nothing, and doesn't touch the venue's limit on new plays.
 
 **Entering a play**
-- A valid play that reaches the store is entered exactly when its number is unused, its time is in 2020 or later and at most 5 minutes ahead, and its season has begun. No play is ever changed or removed.
-- Status 0 is only given once the change that entered the play is on disk.
+- A valid play is entered exactly when its number is unused, its time is in 2020 or later and at most 5 minutes ahead, and its season has begun. The exception is when its venue is over its limit on new plays, or saving fails. Only then is status 5 given.
+- Status 0 is only given once the play is on disk. No play is ever changed or removed.
 - If a play with that number is saved already, nothing is written. The status is 1 if the two differ in nothing but their time, and otherwise 2.
-- Status 5 is only given if the venue's limit refused the play or saving it failed. That a new play is otherwise accepted, by the server's real clock, is only tested.
-- A venue's limit is charged once for each of its plays that gets status 0, and any other charge is refunded.
+- Each play that gets status 0 counts once against its venue's limit on new plays, and no other stays counted.
 
 **Datagrams**
-- A datagram that's been received is only answered or entered if it has a request's layout below, padding included, and is signed with its own venue's key. Every such request is answered, unless its venue's allowance refuses the reply. Receiving it, and reading the keys from the venues file, are only tested.
-- No two venues that the server runs with have one key. That a file with such a pair is reported by its line numbers, and that any other good file is accepted, are only tested.
-- Each reply with any status but 0 spends one from its own venue's allowance, and a resend or a table request does so before its standing or page is worked out. Nothing but a request that the venue signed spends from it. It isn't asked until a valid play has had its chance to be entered, and never holds back a status 0.
-- Every bit of a request's fields is passed on, and status 4 is given exactly when one is out of range.
-- A reply has the layout below, and goes to the sender. There's at most one, which is smaller than the request. The key is used for its signature, which is all that's added to the answer. That its time comes from the server's clock is only tested.
+- A datagram that's been received is only answered or entered if it has a request's layout below, padding included, and is signed with its own venue's key. Every such request is answered, unless its venue's allowance for replies (below) is spent. Receiving it, and reading the keys from the venues file, are only tested.
+- The server never runs with two venues that have one key. That a file with such a pair is reported by its line numbers, and that any other good file is accepted, are only tested.
+- Each reply with any status but 0 spends one from its own venue's allowance, before any standing or page is worked out. Only a request that the venue signed spends from it. A spent allowance never stops a play from being entered, or holds back a status 0.
+- A request's fields are read just as they were sent, and status 4 is given exactly when one is out of range. That the ranges for a score, initials, a time and a position are the ones below is only tested.
+- A reply has the layout below, is signed with its venue's key, and goes to the sender. There's at most one, which is smaller than the request.
 
 ## What's checked at run time
 - The store tests every change again for a play that's been changed or removed.
