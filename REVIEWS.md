@@ -1,5 +1,32 @@
 # Reviews
 
+## 2027-01-08, a second review, of commit 8c84497
+Two bugs: one in the server, which takes a stalled disk, and a small one in the demo cabinet. No answered play was lost, and no table had a wrong row or rank. The code hasn't changed since the review below, so its bug is still open.
+
+### Bug: while the disk is stalled, ordinary retries stop every venue's tables and resends
+- **Input.** Start the release build with 300 venues, and save one play of venue 1's. Make the next sync take 20 seconds, by `strace -f -p PID -e trace=fdatasync -e inject=fdatasync:delay_enter=20s:when=1`. Have 200 other venues each send one new play, and send it again once a second until it's answered. Meanwhile venue 1 sends five table requests and five resends of its saved play a second.
+- **The right answer.** All of venue 1's requests are answered. README.md and NOTES.md say that tables still work while plays can't be saved. This isn't item 3 below, which takes a flood: here nobody replays anything, no allowance is spent, and there are 210 datagrams a second in all.
+- **What happened.** Venue 1 was answered for 5 seconds, and then got nothing for the other 15, in both runs. With only 20 waiting cabinets and a stall of 70 seconds, it got nothing after 51. Each time, the silence began after about 1,024 copies of the waiting plays. None of those got status 5, or any reply, until the sync ended. Then every play was entered once.
+
+### Small bug: the demo cabinet cuts long initials without saying so
+- **Input.** `demo/cabinet.py --key $key --player ANNA 900`, and then the same with `ANNE 100`.
+- **The right answer.** Initials have three characters, so it refuses these, as it does `É`, or shows that it entered them as `ANN`.
+- **What happened.** The second printed `Personal best: 900` and the row `1  ANNE  900  <- you`, which is on no board. Both plays were saved for good as one player, `ANN`.
+
+### For the owner to decide
+1. **A cheat's score outlives its venue.** One venue entered the highest score allowed. After that venue was taken out of the venues file, the score still led the world. Another player was told the points to pass it, and a play with those points got status 4, since it has 19 digits. README.md says that nothing removes such a score.
+2. **A hacked cabinet can fill memory twice as fast as README.md says.** A day of one venue's limit is 864,000 plays. With random rules, seasons, scores and numbers, they took 400 MB, against 180 MB for new players on one set of boards. They were sent from 290 venues, to save waiting a day.
+3. **A slow clock on the server can put a play in the wrong season for good.** With the simulated server 90 days slow, a rightly dated play got status 3, which blames the cabinet. Sent again with the time in that reply, it was entered in the season before, and stayed there once the clock was right. README.md doesn't say what a cabinet should correct its clock by.
+4. **A table reply doesn't say which board or position it's for,** and README.md allows "any number" in the request. Two requests with one number, for different games and kinds of board that had the same row, got the very same bytes. So a cabinet that reuses a number can't tell a late reply for another table from its own. README.md warns of this only for plays.
+5. **The release's own report says not to use Stet's SHA-256 for real secrets,** as no cryptographer has read it. Every signature rests on it, and README.md doesn't mention that. It agreed with Python's on every datagram that was checked.
+
+### What was tried, and held
+- Stopping or killing the first start on 300,000 of an old build's plays, five times before it listened. A kill while the log was being rewritten, at about 785,000 plays. After each, every row of the world's tables of plays and of players agreed with a plain sorted list.
+- Syncs that fail with EIO now and then, on the built server, followed by a kill. All 1,452 answered plays were kept, and the 2,348 that got status 5 were each entered once later. SIGTERM during a stalled sync, and syncs of 2 seconds each.
+- The server's clock stepping 400 days forward and back, and back to 1972, in a simulation. It recovered each time.
+- 200,000 venues, each with a play and a table. IPv6, `localhost` and a second loopback address. 5,000 senders that closed their ports at once, and empty datagrams. SIGINT, SIGHUP and SIGPIPE, and handing over to a second process by `STET_TAKE_OVER`.
+- Filling 16 to 256 MB, with bests that keep improving, a board for every play, or 50,000 venues, and then killing it and restarting at the same limit. Tables kept working, and it always restarted. At 16 MB, bursts of new plays got no reply where README.md promises status 5, but from 20 MB they got it.
+
 ## 2027-01-08, of commit eaec793
 One bug, which takes both full memory and a flood. No rank, rival, milestone, best or row was wrong.
 
