@@ -1,7 +1,7 @@
 # Notes
 
 ## Open questions about the spec
-- **Is it all right that a top 20 takes two requests?** A cabinet may ask for up to 20 rows, but a reply has at most 13, which make 477 bytes. 14 rows would make 508 and 20 would make 694, for a request of 480. Someone who replayed it from a forged address would then have the server send their victim more than they sent, against rules 7 and 12. So a request for 14 to 20 gets status 6 and up to 13 rows, and the cabinet asks again for the rest. Twenty in one reply would need a longer request or shorter rows.
+None.
 
 ## Rules that must always hold
 1. My rank is exactly one more than the number of higher scores on that board.
