@@ -1,8 +1,10 @@
 // A cabinet for scenes. It follows README.md's layouts, and shares no code with the server.
 import codec
 import cursor
+import net
 import sha256
-import server/scenarios { udp_connect_to, write_bytes }
+import tasks
+import server/scenarios { main_host, udp_connect_to, write_bytes }
 
 pub const scene_start = 1_803_891_600  // 2027-03-01 09:00 UTC
 
@@ -114,19 +116,72 @@ fn read_rivals(edit fields: cursor.Cursor) -> List<Rival> {
 }
 
 // Returns the reply, which is empty if there wasn't one.
-pub fn send_bytes(bytes: [u8], sender: Str = "cabinet") -> List<u8> {
+pub fn send_bytes(bytes: [u8], sender: Str = "cabinet", timeout: Duration = 30s) -> List<u8> {
   udp_connect_to(sender, 8090)
-  write_bytes(sender, bytes, 30s).bytes()
+  write_bytes(sender, bytes, timeout).bytes()
 }
 
-pub fn try_send(game: Game, sender: Str = "cabinet") -> Reply? {
-  bytes = send_bytes(game.datagram(), sender)
+pub fn try_send(game: Game, sender: Str = "cabinet", timeout: Duration = 30s) -> Reply? {
+  bytes = send_bytes(game.datagram(), sender, timeout)
   if bytes.is_empty() { return none }
   game.read_reply(bytes) catch _ { panic("the reply is cut short") }
 }
 
 pub fn send(game: Game, sender: Str = "cabinet") -> Reply {
   try_send(game, sender) else panic("there was no reply")
+}
+
+// ## Many cabinets at once
+
+// A scene has only 1,000 named senders, and each of their requests takes 100 ms.
+fn with_socket<T: Owned>(use: fn(net.Socket) -> T) -> T {
+  main_host().run_function(() => {
+    :ok(socket) = Udp.connect("127.0.0.1", 8090) else panic("there's no socket")
+    use(socket)
+  })
+}
+
+pub data FinalAnswer { status: Status, at: MonotonicTime }
+
+// Sends each game once a second until its number gets a status other than 5. Returns the first such
+// answer for each number.
+pub fn keep_sending(games: [Game]) -> List<FinalAnswer> {
+  datagrams = games.map(game => game.datagram())
+  with_socket(socket => {
+    var answers = Map<List<u8>, FinalAnswer>()
+    loop {
+      unanswered = datagrams.filter(it => not answers.has(it[5..21]))
+      if unanswered.is_empty() { return answers.values() }
+      next_round = Clock.monotonic() + 1s
+
+      // If they all arrived in one instant, the socket would drop some before the server could run.
+      for batch in unanswered.chunks(20) {
+        for datagram in batch { expect Udp.write(socket, datagram) is :sent }
+
+        collect_answers(edit answers, socket, until: Clock.monotonic() + 1ms)
+      }
+
+      collect_answers(edit answers, socket, until: next_round)
+    }
+  })
+}
+
+fn collect_answers(
+  edit answers: Map<List<u8>, FinalAnswer>,
+  socket: net.Socket,
+  until: MonotonicTime,
+) {
+  loop {
+    var reply = List<u8>()
+    :ok(_, _) = tasks.limit_waits(
+      until - Clock.monotonic(),
+      () => Udp.receive(socket, edit reply, 480),
+    ) else return
+    status = Status.all[reply[29]]
+    if status != :try_later and not answers.has(reply[5..21]) {
+      answers[copy reply[5..21]] = FinalAnswer { status, at: Clock.monotonic() }
+    }
+  }
 }
 
 // ## Tables
@@ -197,8 +252,8 @@ fn read_page(edit fields: cursor.Cursor) -> Page {
   page
 }
 
-pub fn try_list(listing: Listing, sender: Str = "cabinet") -> TableReply? {
-  bytes = send_bytes(listing.datagram(), sender)
+pub fn try_list(listing: Listing, sender: Str = "cabinet", timeout: Duration = 30s) -> TableReply? {
+  bytes = send_bytes(listing.datagram(), sender, timeout)
   if bytes.is_empty() { return none }
   listing.read_reply(bytes) catch _ { panic("the reply is cut short") }
 }

@@ -6,8 +6,8 @@ import server/scenarios {
   wait, write_file,
 }
 import ./cabinet {
-  Game, Listing, Reply, Rival, Row, Standings, Status, key_of, list, scene_start, send, send_bytes,
-  signed_by, try_list, try_send, venues_file,
+  Game, Listing, Reply, Rival, Row, Standings, Status, keep_sending, key_of, list, scene_start,
+  send, send_bytes, signed_by, try_list, try_send, venues_file,
 }
 
 with scenarios
@@ -1095,5 +1095,49 @@ test "whatever fails, a play is saved together with its player's new best" {
     start([])
     best = if stored_rows("plays").size == 2 { "900 (0)" } else { "500 (1)" }
     expect summary(standings_for(first, :resent)) == "best {best}, 1 of 1, 1 of 1"
+  })
+}
+
+// ## Plays that can't be saved
+
+const saved_game = Game { number: 1, initials: "AAA", score: 500 }
+
+fn with_saved_game(scene: fn()) {
+  with_server_for(List.filled_by(300, i => u32(i + 1)), () => {
+    expect send(saved_game).status == :entered
+    scene()
+  })
+}
+
+// Venue 1 asks five times a second, is answered at once, and is shown no play but its own.
+fn expect_venue_1_served_for(time: Duration) {
+  end = Clock.monotonic() + time
+  while Clock.monotonic() < end {
+    expect try_list(Listing { players: 0 }, timeout: 100ms)?.page?.board_size == 1
+    reply = try_send(saved_game, timeout: 100ms) else panic("the resend got no reply")
+    expect reply.status == :resent and reply.ranks() == "2027-Q1, 1 of 1 here, 1 of 1 worldwide"
+  }
+}
+
+test "a stalled sync holds up only the plays that are waiting for it" {
+  with_saved_game(() => {
+    games = List.filled_by(200 * each(1, 10), i => Game {
+      venue: u32(2 + i % 200),
+      cabinet: u32(i / 200),
+      number: 1,
+      score: 100,
+    })
+
+    stall_end = Clock.monotonic() + 20s
+    set_disk_fault(:slow(20s))
+    (answers, _) = tasks.all(
+      () => keep_sending(games),
+      () => {
+        expect_venue_1_served_for(19.7s)
+        set_disk_fault(:ok)
+      },
+    )
+    expect answers.all(it => it.status is :entered | :resent and it.at >= stall_end)
+    expect list(Listing { players: 0 }).board_size == 1 + games.size
   })
 }
