@@ -18,6 +18,9 @@ None.
 12. Reading tables changes no board, and can't be used to flood anyone or, once the venue's allowance is spent, to crowd out another venue.
 13. I never get more rows than I asked for.
 14. A cabinet that sends 0 for the rows wanted gets just the replies that it got when that byte was padding.
+15. Plays that can't be saved, for whatever reason, never keep another venue from its tables or the standings of its saved plays.
+16. Once saving works again, my play is entered when it's sent, exactly once, even if my venue's allowance is spent.
+17. Nobody is shown a play before it's on disk.
 
 ## Other rules
 - A season is a calendar quarter in UTC, and never closes. A play's season goes by the time that its cabinet gives for the end of the game.

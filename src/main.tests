@@ -1141,3 +1141,27 @@ test "a stalled sync holds up only the plays that are waiting for it" {
     expect list(Listing { players: 0 }).board_size == 1 + games.size
   })
 }
+
+test "no crowd of waiting plays silences the server, whatever they have in common" {
+  with_saved_game(() => {
+    (venues, numbers, scores, times) =
+      (each(1, 299), each(1, 1_200), each(1, 1_200), each(1, 1_200))
+    games = List.filled_by(1_200, i => Game {
+      venue: u32(2 + i % venues),
+      number: u64(i % numbers),
+      score: u64(i % scores),
+      played_at: u64(scene_start - i % times),
+      version: u8(1 + i % 2),
+    })
+
+    set_disk_fault(:slow(1s))
+    _ = tasks.all(
+      () => keep_sending(games),
+      () => {
+        expect_venue_1_served_for(700ms)
+        set_disk_fault(:ok)
+      },
+    )
+    expect list(Listing { players: 0 }).board_size == 1 + max(venues, numbers)
+  })
+}
