@@ -43,4 +43,4 @@ None.
 - A venue's allowance for replies with any status but 0 is separate from that limit. It never stops a play from being entered, and never holds back a status 0. Only a request signed with the venue's key spends it, and a restart gives it back in full.
 - A replay may crowd out other venues for the second or two before it has spent its venue's allowance. The owner accepts that, and the allowance keeps its size.
 - While plays can't be saved, the server logs why once a minute, however many are told to try later. The store adds its own lines for each write that the disk fails.
-- A venue's share of a failing disk is unlimited, so every copy of a play that isn't saved yet is tried on the disk.
+- All venues share the places for plays that are waiting for the disk. A play that's turned away spends from its venue's allowance, as any status 5 does.

@@ -39,6 +39,13 @@ The first start on data from before there were boards of players finds and saves
 
 The server's memory limit is `STET_MEMORY`, as in `STET_MEMORY=2G`, or else its container's or machine's. Once the plays fill 75% of that, every venue's new plays get status 5, try later, and the log says that memory is full. No saved play is lost, and resends still get their standings. Each status 5 spends from its venue's allowance (below), so cabinets that keep trying may get no reply. To take new plays again, restart the server with more memory.
 
+### While plays can't be saved
+A new play is told to try later without being tried, with status 5 or, if its venue's allowance is spent, no reply:
+- while a copy of it is waiting for the disk. A copy differs in nothing but its time and version.
+- while 768 other plays are waiting for the disk.
+
+Any other new play is tried, unless its venue is over its limit on new plays. One that's waiting is answered when the disk is done, however long that takes.
+
 ## What's proved
 The rules below share three gaps:
 - **The library's store is trusted** to work as it says. For a rank or a board's size, it's proved to be asked to count just the right plays. That it counts and lists each of them once is only tested.
@@ -65,7 +72,7 @@ The rules below share three gaps:
 - A table request saves nothing, and doesn't touch the venue's limit on new plays.
 
 **Entering a play**
-- A valid play is entered exactly when its number is unused, its time is in 2020 or later and at most 5 minutes ahead, and its season has begun. The exception is when its venue is over its limit on new plays, or saving fails. Only then is status 5 given.
+- A valid play is entered exactly when its number is unused, its time is in 2020 or later and at most 5 minutes ahead, and its season has begun. The exception is when its venue is over its limit on new plays, it's turned away by the rule above for plays that can't be saved, or saving fails. Only then is status 5 given.
 - Status 0 is only given once the play is on disk. No play is ever changed or removed.
 - If a play with that number is saved already, nothing is written. The status is 1 if the two differ in nothing but their time, and otherwise 2.
 - Each play that gets status 0 counts once against its venue's limit on new plays, and no other stays counted.

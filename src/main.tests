@@ -754,7 +754,8 @@ test "copies of a new play that arrive together get one status 0, and what's lef
 
     set_disk_fault(:slow(1s))
     replies = tasks.map_index(6, i => try_send(Game { number: 2 }, "copy {i}"))
-    expect replies.filter_map(it => it?.status.name).sorted() == ["entered", "resent", "resent"]
+    expect replies.filter_map(it => it?.status.name).sorted()
+      == ["entered", "try_later", "try_later"]
   })
 }
 
@@ -946,9 +947,11 @@ test "copies of a play that arrive together are entered once" {
     set_disk_fault(each(:ok, :slow(1s)))
     replies =
       simulate(only: [], () => tasks.map_index(3, i => send(Game { number: 1 }, "copy {i}")))
-    expect replies.count(reply => reply.status == :entered) == 1
-    for reply in replies {
-      expect reply.ranks() == "2027-Q1, 1 of 1 here, 1 of 1 worldwide"
+    answers = replies.map(it => if it.status == :try_later { send(Game { number: 1 }) } else { it })
+    expect answers.map(it => it.status.name).sorted() == ["entered", "resent", "resent"]
+    expect replies.any(it => it.status == :entered)
+    for answer in answers {
+      expect answer.ranks() == "2027-Q1, 1 of 1 here, 1 of 1 worldwide"
     }
   })
 }

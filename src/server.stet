@@ -5,6 +5,7 @@ import tasks
 import server/rate
 import server/rules
 import server/saved_state { Database }
+import ./backlog { Backlog }
 import ./board { Ranking }
 import ./page { Query, page_for }
 import ./play { Play, PlayId, Venue, unix_time }
@@ -14,7 +15,8 @@ import ./venues { Key, Venues }
 import ./wire { Answer }
 
 // Past this many, datagrams wait in the socket or are dropped, and their cabinets send them again.
-const max_requests_at_once = 1_024
+// Plays that are waiting for the disk can never take them all.
+const max_requests_at_once = backlog.max_waiting + 256
 
 // A shutdown doesn't cancel saving or replying, so each has a limit. They're separate so that a
 // slow disk can't use up the reply's time.
@@ -271,14 +273,19 @@ fn save_if_new(id: PlayId, play: Play) -> Verdict? {
     }
   }
 
-  // Any verdict is one that was reached on this play, and there's only none for these two reasons.
+  // Any verdict is one that was reached on this play, and there's only none for these three
+  // reasons.
   claim if result is some(verdict) {
     any State.judge(_, judged_id, judged, _) returned reached {
       judged_id == id and judged == play and reached == verdict
     }
   }
 
-  claim (result is none) == (rate.try_charge returned none or Database.change failed _)
+  claim (result is none)
+    == (Backlog.join returned none or rate.try_charge returned none or Database.change failed _)
+
+  // A play only waits for the disk if it has a place in the backlog.
+  claim before Database.change(_, _, _) { Backlog.join(id, play) returned some(_) }
 
   // A venue's limit is charged once for each play of its own that's entered, and for nothing else.
   // A charge that isn't committed has to be refunded, since its receipt can't be dropped.
@@ -293,6 +300,7 @@ fn save_if_new(id: PlayId, play: Play) -> Verdict? {
   // Only a new play needs the disk, so a resent one is answered even when that's full.
   verdict = database.state().judge(id, play, Clock.now())
   if verdict is not :new { return verdict }
+  _slot = Backlog.join(id, play) else return none
   receipt = rate.try_charge(new_plays_per_venue, "{id.venue}", 1) else return none
   outcome = save(id, play)
   if outcome == :new {

@@ -38,9 +38,18 @@ test "copies of a play that arrive while it's being saved don't use up its venue
   with saved_state.Store = database.open_in("data", saved_state.Options {}) {
     expect rate.spend(new_plays_per_venue, "1", 9_997)
     verdicts = tasks.map_index(3, _ => submit(1, 1))
-    expect verdicts.count(it => it == :new) == 1 and verdicts.count(it => it == :resent) == 2
+    expect verdicts.count(it => it == :new) == 1 and verdicts.count(it => it is none) == 2
     expect submit(1, 2) == :new and submit(1, 3) == :new
     expect submit(1, 4) is none
+  }
+}
+
+test "768 plays may wait for the disk, and each gives its place back" {
+  with saved_state.Store = database.open_in("data", saved_state.Options {}) {
+    for venue in u32(1)..=2 {
+      verdicts = tasks.map_index(770, number => submit(venue, u64(number)))
+      expect verdicts.count(it => it == :new) == 768 and verdicts.count(it => it is none) == 2
+    }
   }
 }
 
