@@ -53,6 +53,10 @@ pub fn serve(socket: net.Socket, venues: Venues) {
     rate.refund,
   ]
 
+  // Whatever touches the disk, or the lock of a store that does, can block this whole core.
+  claim never uses files
+  claim never uses saved_state.Store
+
   tasks.workers<Datagram>(
     max_tasks: max_requests_at_once,
     limits: tasks.request_limits,
