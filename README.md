@@ -44,11 +44,11 @@ A new play is told to try later without being tried, with status 5 or, if its ve
 - while a copy of it is waiting for the disk. A copy differs in nothing but its time and version.
 - while 768 other plays are waiting for the disk.
 
-Any other new play is tried, unless its venue is over its limit on new plays. One that's waiting is answered when the disk is done, however long that takes.
+Any other new play is tried, unless its venue is over its limit on new plays. One that's waiting is answered when the disk is done, however long that takes. Plays are saved on a second core, so a disk that hangs holds up nothing else.
 
 ## What's proved
 The rules below share three gaps:
-- **The library's store is trusted** to work as it says. For a rank or a board's size, it's proved to be asked to count just the right plays. That it counts and lists each of them once is only tested.
+- **The library's store is trusted** to work as it says, and so is its mailbox, which takes a play to the core that saves it and brings back the verdict. For a rank or a board's size, it's proved to be asked to count just the right plays. That it counts and lists each of them once is only tested.
 - **The clock is only tested.** The rules hold for whatever time the code takes to be now, and no proof says that this is the server's real time.
 - They're about requests that run to their end. One that panics gets no reply.
 

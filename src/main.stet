@@ -2,22 +2,29 @@
 //
 // A UDP server that tells an arcade cabinet where a finished game stands.
 import cli
+import cores
 import io
 import net
 import serving
 import system
 import tasks
 import server/config
+import server/mailbox
 import server/rate
 import server/saved_state
+import ./saver { Entries, Saved }
 import ./server
 import ./state { database }
 import ./upgrade
 import ./venues { Venues }
 
 // Nothing is saved or answered except by these functions, whose claims say what and when.
-claim never uses saved_state.Database.change except [server.save_if_new, upgrade.find_missing_bests]
+claim never uses saved_state.Database.change except [saver.save, upgrade.find_missing_bests]
 claim never uses upgrade.find_missing_bests except [upgrade_data]
+claim never uses Saved.publish except [saver.save]
+claim never uses saver.save except [saver.run]
+claim never uses Entries except [saver.run, saver.submit, Entries.close]
+claim never uses saver.submit except [server.save_if_new]
 claim never uses server.save_if_new except [server.answer_play]
 claim never uses server.answer_play except [server.handle]
 claim never uses Udp.reply except [server.handle]
@@ -43,7 +50,7 @@ fn upgrade_data() {
   }
 }
 
-fn serve_until_stopped(address: net.Address, known_venues: Venues) -> u8 {
+fn serve_until_stopped(address: net.Address, known_venues: Venues) {
   _serving = serving.begin()
   socket = net.listen_udp(address.host, address.port)
   port = LocalPort.of_socket(socket) else panic("an open UDP socket has a port")
@@ -55,12 +62,12 @@ fn serve_until_stopped(address: net.Address, known_venues: Venues) -> u8 {
     },
     () => { _ = Signal.wait_for_term() },
   )
-  if was_told_to_stop { 0 } else { io.report(1, "standing: the socket failed") }
+  if not was_told_to_stop { fail config.exit_error(1, "the socket failed") }
 }
 
 // The exit code is 2 for a bad setting, 3 if the data is in use, 4 if it's damaged, and 1 for any
 // other failure.
-fn main() -> u8 {
+fn main() {
   claim before serve_until_stopped(_, _) { upgrade.find_missing_bests returned _ }
 
   system.private_file_modes()
@@ -68,9 +75,16 @@ fn main() -> u8 {
   known_venues = read_venues(options.venues)
   data: Path = options.data?.path() else "data"
   with saved_state.Store = database.open_in(data, saved_state.Options {}) {
-    database.upkeep().run(() => {
-      upgrade_data()
-      serve_until_stopped(options.listen, known_venues)
-    })
+    upgrade_data()
+    with Entries = mailbox.new(), Saved = saver.Snapshot.new() {
+      cores.each(2, core => {
+        if core == 0 {
+          serve_until_stopped(options.listen, known_venues)
+          Entries.close()
+        } else {
+          database.upkeep().run(saver.run)
+        }
+      })
+    }
   }
 }

@@ -3,14 +3,14 @@ import error
 import net
 import tasks
 import server/rate
-import server/rules
-import server/saved_state { Database }
+import server/saved_state
 import ./backlog { Backlog }
 import ./board { Ranking }
 import ./page { Query, page_for }
 import ./play { Play, PlayId, Venue, unix_time }
+import ./saver { Saved }
 import ./standing { standings_among }
-import ./state { database, State, Verdict }
+import ./state { State, Verdict }
 import ./venues { Key, Venues }
 import ./wire { Answer }
 
@@ -18,9 +18,7 @@ import ./wire { Answer }
 // Plays that are waiting for the disk can never take them all.
 const max_requests_at_once = backlog.max_waiting + 256
 
-// A shutdown doesn't cancel saving or replying, so each has a limit. They're separate so that a
-// slow disk can't use up the reply's time.
-const save_time_limit = 5s
+// A shutdown doesn't cancel a reply, so it has a limit.
 const reply_time_limit = 1s
 
 // Plays are kept for good, so this stops one broken or hacked cabinet from quickly filling the
@@ -45,13 +43,7 @@ data Datagram { sender: net.Peer, bytes: List<u8> }
 // Runs until it's canceled or the socket fails.
 pub fn serve(socket: net.Socket, venues: Venues) {
   // Apart from the library's own lines, this is the only way from a datagram to the log.
-  claim never uses Log except [
-    report_failure,
-    Database.change,
-    rate.spend,
-    rate.try_charge,
-    rate.refund,
-  ]
+  claim never uses Log except [report_failure, rate.spend, rate.try_charge, rate.refund]
 
   // Whatever touches the disk, or the lock of a store that does, can block this whole core.
   claim never uses files
@@ -166,9 +158,7 @@ fn handle(socket: net.Socket, venues: Venues, datagram: Datagram) {
   if not key.has_signed(datagram.bytes) { return }
 
   answer: Answer = match request.question {
-    :standing(ranking, some(play)) => {
-      tasks.uncanceled(save_time_limit, () => answer_play(request.id, play, ranking)) else return
-    }
+    :standing(ranking, some(play)) => answer_play(request.id, play, ranking) else return
     :page(some(query)) => answer_query(request.id.venue, query) else return
     :standing(_, none) | :page(none) => {
       if not pay_for_reply(request.id.venue) { return }
@@ -204,11 +194,11 @@ fn answer_query(venue: Venue, query: Query) -> Answer? {
   }
 
   claim before page_for(state, _, _, _) {
-    last Database<State>.state returned saved and identical(state, saved.value)
+    last Saved.state returned saved and identical(state, saved.value)
   }
 
   if not pay_for_reply(venue) { return none }
-  :listed(page_for(database.state(), venue, query, unix_time(Clock.now())))
+  :listed(page_for(Saved.state(), venue, query, unix_time(Clock.now())))
 }
 
 spec fn reports(answer: Answer, verdict: Verdict?) -> Bool {
@@ -239,7 +229,7 @@ fn answer_play(id: PlayId, play: Play, ranking: Ranking) -> Answer? {
   }
 
   claim before standings_among(state, _, _) {
-    last Database<State>.state returned saved and identical(state, saved.value)
+    last Saved.state returned saved and identical(state, saved.value)
   }
 
   // A copy of a play pays before its standings are worked out, since they take most of the time.
@@ -250,8 +240,8 @@ fn answer_play(id: PlayId, play: Play, ranking: Ranking) -> Answer? {
   verdict = save_if_new(id, play)
   if verdict != :new and not pay_for_reply(id.venue) { return none }
   match verdict {
-    :new => :entered(standings_among(database.state(), ranking, id))
-    :resent => :resent(standings_among(database.state(), ranking, id))
+    :new => :entered(standings_among(Saved.state(), ranking, id))
+    :resent => :resent(standings_among(Saved.state(), ranking, id))
     :number_taken => :refused(:number_taken)
     :wrong_clock => :refused(:wrong_clock)
     none => :refused(:try_later)
@@ -260,19 +250,19 @@ fn answer_play(id: PlayId, play: Play, ranking: Ranking) -> Answer? {
 
 // Returns none if the play may not have been saved.
 fn save_if_new(id: PlayId, play: Play) -> Verdict? {
-  // Nothing is entered but this play.
-  claim before State.enter(_, entered_id, entered, _) { entered_id == id and entered == play }
-
-  // A play is only called new once the change that entered it is on disk.
-  claim if result == :new {
-    State.enter returned :new and Database<State>.change<Verdict> returned :new
+  // Nothing is submitted but this play, and only if it has a place in the backlog.
+  claim before saver.submit(submitted_id, submitted) {
+    submitted_id == id and submitted == play and Backlog.join(id, play) returned some(_)
   }
 
+  // A play is only called new once the saver has entered it.
+  claim if result == :new { saver.submit returned :judged(:new) }
+
   // If a play with this number is saved already, that decides the verdict, and nothing is written.
-  claim any Database<State>.state(_) returned saved {
+  claim any Saved.state returned saved {
     if saved.plays.row(id) is not none {
       result == (if saved.has_copy_of(id, play) { Verdict.resent } else { :number_taken })
-        and Database.change never called
+        and saver.submit never called
         and rate.try_charge never called
     }
   }
@@ -280,16 +270,16 @@ fn save_if_new(id: PlayId, play: Play) -> Verdict? {
   // Any verdict is one that was reached on this play, and there's only none for these three
   // reasons.
   claim if result is some(verdict) {
-    any State.judge(_, judged_id, judged, _) returned reached {
-      judged_id == id and judged == play and reached == verdict
-    }
+    (last saver.submit returned :judged(reached) and reached == verdict)
+      or any State.judge(_, judged_id, judged, _) returned found {
+        judged_id == id and judged == play and found == verdict
+      }
   }
 
   claim (result is none)
-    == (Backlog.join returned none or rate.try_charge returned none or Database.change failed _)
-
-  // A play only waits for the disk if it has a place in the backlog.
-  claim before Database.change(_, _, _) { Backlog.join(id, play) returned some(_) }
+    == (Backlog.join returned none
+      or rate.try_charge returned none
+      or saver.submit returned :failed(_))
 
   // A venue's limit is charged once for each play of its own that's entered, and for nothing else.
   // A charge that isn't committed has to be refunded, since its receipt can't be dropped.
@@ -302,7 +292,7 @@ fn save_if_new(id: PlayId, play: Play) -> Verdict? {
   claim never uses rate.spend except [report_failure]
 
   // Only a new play needs the disk, so a resent one is answered even when that's full.
-  verdict = database.state().judge(id, play, Clock.now())
+  verdict = Saved.state().judge(id, play, Clock.now())
   if verdict is not :new { return verdict }
   _slot = Backlog.join(id, play) else return none
   receipt = rate.try_charge(new_plays_per_venue, "{id.venue}", 1) else return none
@@ -316,11 +306,13 @@ fn save_if_new(id: PlayId, play: Play) -> Verdict? {
   outcome
 }
 
-// This judges the play again, since another copy of it may get there first.
 fn save(id: PlayId, play: Play) -> Verdict? {
-  database.change(rules.no_caller(), (state, tx) => state.enter(id, play, tx.now)) catch e {
-    report_failure(e)
-    return none
+  match saver.submit(id, play) {
+    :judged(verdict) => verdict
+    :failed(failure) => {
+      report_failure(failure)
+      none
+    }
   }
 }
 

@@ -1,9 +1,14 @@
 import clock { FakeClock }
 import system { FakeDisk }
-import server/saved_state
+import server/mailbox
 import ./play { Rules, Venue }
+import ./state { database }
 
 with Fs, Disk, FileInfo, FileControl = FakeDisk.new()
+with saved_state.Store = database.open_in("data", saved_state.Options {})
+with saver.Entries = mailbox.new(), Saved = saver.Snapshot.new()
+
+fn with_saver(work: fn()) { tasks.cancel_when(work, saver.run) }
 
 fn submit(venue: Venue, number: u64) -> Verdict? {
   rules = Rules { game: 1, difficulty: 1, continues: 0 }
@@ -12,7 +17,7 @@ fn submit(venue: Venue, number: u64) -> Verdict? {
 }
 
 test "a venue that sends too many new plays has to wait, and nobody else does" {
-  with saved_state.Store = database.open_in("data", saved_state.Options {}) {
+  with_saver(() => {
     expect rate.spend(new_plays_per_venue, "1", 9_999)
     expect submit(1, 1) == :new
     expect submit(1, 2) is none
@@ -21,40 +26,40 @@ test "a venue that sends too many new plays has to wait, and nobody else does" {
 
     _ = tasks.sleep(1s)
     expect submit(1, 2) == :new
-  }
+  })
 }
 
 test "a venue that has used up its burst may add ten plays a second" {
-  with saved_state.Store = database.open_in("data", saved_state.Options {}) {
+  with_saver(() => {
     expect rate.spend(new_plays_per_venue, "1", 10_000)
     _ = tasks.sleep(1s)
     for number in u64(1)..=10 { expect submit(1, number) == :new }
     expect submit(1, 11) is none
     expect database.state().plays.size() == 10
-  }
+  })
 }
 
 test "copies of a play that arrive while it's being saved don't use up its venue's limit" {
-  with saved_state.Store = database.open_in("data", saved_state.Options {}) {
+  with_saver(() => {
     expect rate.spend(new_plays_per_venue, "1", 9_997)
     verdicts = tasks.map_index(3, _ => submit(1, 1))
     expect verdicts.count(it => it == :new) == 1 and verdicts.count(it => it is none) == 2
     expect submit(1, 2) == :new and submit(1, 3) == :new
     expect submit(1, 4) is none
-  }
+  })
 }
 
 test "768 plays may wait for the disk, and each gives its place back" {
-  with saved_state.Store = database.open_in("data", saved_state.Options {}) {
+  with_saver(() => {
     for venue in u32(1)..=2 {
       verdicts = tasks.map_index(770, number => submit(venue, u64(number)))
       expect verdicts.count(it => it == :new) == 768 and verdicts.count(it => it is none) == 2
     }
-  }
+  })
 }
 
 test "a play that's resent while the disk is full doesn't use up its venue's limit" {
-  with saved_state.Store = database.open_in("data", saved_state.Options {}) {
+  with_saver(() => {
     expect rate.spend(new_plays_per_venue, "1", 9_000)
     Disk.free_bytes = 0
     for _ in 0..3 {
@@ -62,7 +67,7 @@ test "a play that's resent while the disk is full doesn't use up its venue's lim
     }
 
     expect rate.remaining(new_plays_per_venue, "1").n >= 1_000
-  }
+  })
 }
 
 test "a venue's allowance for replies is its own, however many venues have spent from theirs" {
