@@ -1168,3 +1168,35 @@ test "no crowd of waiting plays silences the server, whatever they have in commo
     expect list(Listing { players: 0 }).board_size == 1 + max(venues, numbers)
   })
 }
+
+test "a replayed play isn't tried on a failing disk again and again" {
+  with_saved_game(() => {
+    game = Game { number: 1, venue: 5 }
+    set_disk_fault(each(:full, :error))
+    expect send(game).status == :try_later
+
+    changes_tried = main_host().edit_disk(disk => disk.changes_tried)
+    for _ in 0..3 { expect send(game).status == :try_later }
+
+    expect main_host().edit_disk(disk => disk.changes_tried) == changes_tried
+    expect_venue_1_served_for(1s)
+  })
+}
+
+test "once writes work again a play is entered, though its venue's allowance is kept spent" {
+  with_saved_game(() => {
+    game = Game { number: 1, venue: 5, initials: "BBB", score: 700 }
+    main_host().set_clock_speed(0)
+    set_disk_fault(:full)
+    for _ in 0..10_000 { expect send(game).status == :try_later }
+
+    expect try_send(game) is none
+    set_disk_fault(:ok)
+    run_clock_for(2s)
+    for _ in 0..200 { _ = list(Listing { venue: 5 }) }
+
+    expect try_list(Listing { venue: 5 }) is none
+    reply = send(game)
+    expect reply.status == :entered and reply.ranks() == "2027-Q1, 1 of 1 here, 1 of 2 worldwide"
+  })
+}

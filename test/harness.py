@@ -50,11 +50,11 @@ def statuses(server, seconds):
 
 
 @contextlib.contextmanager
-def fresh_server(**environment):
+def fresh_server(data="data", **environment):
     with tempfile.TemporaryDirectory() as folder:
         lines = [f"{venue} {key.hex()}\n" for venue, key in KEYS.items()]
         Path(folder, "venues.txt").write_text("".join(lines))
-        command = [PROGRAM, "--listen", "%s:%d" % ADDRESS, "--venues", "venues.txt"]
+        command = [PROGRAM, "--listen", "%s:%d" % ADDRESS, "--venues", "venues.txt", "--data", data]
         process = subprocess.Popen(command, cwd=folder, env=os.environ | environment,
                                    stdout=subprocess.PIPE, stderr=subprocess.DEVNULL)
         try:
