@@ -1,10 +1,10 @@
 import clock { FakeClock }
-import system { FakeDisk }
+import system { FakeDisk, FakeEnv }
 import server/mailbox
 import ./play { Rules, Venue }
 import ./state { database }
 
-with Fs, Disk, FileInfo, FileControl = FakeDisk.new()
+with Fs, Disk, FileInfo, FileControl = FakeDisk.new(), Env = FakeEnv {}
 with saved_state.Store = database.open_in("data", saved_state.Options {})
 with saver.Entries = mailbox.new(), Saved = saver.Snapshot.new()
 
@@ -75,5 +75,33 @@ test "a venue's allowance for replies is its own, however many venues have spent
     with rate.Rates = rate.Meter.new() {
       for venue in 1..=110_000 { expect rate.spend(reply_allowance, "{venue}", 10_000) }
     }
+  }
+}
+
+data Attempt { after_ms: u8, venue: Venue, number: u8, is_refused: Bool }
+
+// This saver enters nothing, so every play is unsaved.
+test "whoever's save failed, no play is tried for half a second, and then any is" (
+  attempts: [Attempt],
+) {
+  var resumes_at = Clock.monotonic()
+  for attempt in attempts {
+    _ = tasks.sleep(Duration.from_ms(attempt.after_ms))
+    outcome: saver.Outcome = if attempt.is_refused {
+      :failed(error.unavailable())
+    } else {
+      :judged(:new)
+    }
+
+    is_due = Clock.monotonic() >= resumes_at
+    tries = saver.Entries.reply.calls.size
+    _ = tasks.cancel_when(
+      () => submit(attempt.venue, attempt.number),
+      () => while mailbox.receive(saver.Entries) is some((ticket, _)) {
+        saver.Entries.reply(ticket, outcome)
+      },
+    )
+    expect saver.Entries.reply.calls.size - tries == if is_due { 1 } else { 0 }
+    if is_due and attempt.is_refused { resumes_at = Clock.monotonic() + 500ms }
   }
 }
