@@ -43,6 +43,7 @@ The server's memory limit is `STET_MEMORY`, as in `STET_MEMORY=2G`, or else its 
 A new play is told to try later without being tried, with status 5 or, if its venue's allowance is spent, no reply:
 - while a copy of it is waiting for the disk. A copy differs in nothing but its time and version.
 - while 768 other plays are waiting for the disk.
+- for half a second after the save of any venue's play has failed, whether for the disk or for memory. Being turned away isn't a failed save.
 
 Any other new play is tried, unless its venue is over its limit on new plays. One that's waiting is answered when the disk is done, however long that takes. Plays are saved on a second core, so a disk that hangs holds up nothing else.
 

@@ -12,6 +12,7 @@ import server/config
 import server/mailbox
 import server/rate
 import server/saved_state
+import ./backlog { Backlog }
 import ./saver { Entries, Saved }
 import ./server
 import ./state { database }
@@ -25,6 +26,7 @@ claim never uses Saved.publish except [saver.save]
 claim never uses saver.save except [saver.run]
 claim never uses Entries except [saver.run, saver.submit, Entries.close]
 claim never uses saver.submit except [server.save_if_new]
+claim never uses Backlog except [server.save_if_new]
 claim never uses server.save_if_new except [server.answer_play]
 claim never uses server.answer_play except [server.handle]
 claim never uses Udp.reply except [server.handle]

@@ -743,6 +743,9 @@ test "every refusal spends from the same allowance as a resend" {
     expect refused.all(it => try_send(it) is none) and try_send(game) is none
 
     set_disk_fault(:ok)
+    run_clock_for(500ms)
+    replay(game, 50)
+    expect try_send(game) is none
     expect send(Game { number: 2 }).status == :entered
   })
 }
@@ -1022,6 +1025,7 @@ test "while the disk is full, a new play has to wait and a resent one is answere
     expect send(Game { number: 1, score: 500 }).ranks() == "2027-Q1, 1 of 1 here, 1 of 1 worldwide"
 
     set_disk_fault(:ok)
+    wait(500ms)
     expect send(Game { number: 2, score: 900 }).status == :entered
   })
 }

@@ -252,7 +252,7 @@ fn answer_play(id: PlayId, play: Play, ranking: Ranking) -> Answer? {
 fn save_if_new(id: PlayId, play: Play) -> Verdict? {
   // Nothing is submitted but this play, and only if it has a place in the backlog.
   claim before saver.submit(submitted_id, submitted) {
-    submitted_id == id and submitted == play and Backlog.join(id, play) returned some(_)
+    submitted_id == id and submitted == play and Backlog.join(id, play, _) returned some(_)
   }
 
   // A play is only called new once the saver has entered it.
@@ -281,6 +281,9 @@ fn save_if_new(id: PlayId, play: Play) -> Verdict? {
       or rate.try_charge returned none
       or saver.submit returned :failed(_))
 
+  // Every failed save pauses the backlog, and nothing else does.
+  claim (Backlog.note_failure called) == (saver.submit returned :failed(_))
+
   // A venue's limit is charged once for each play of its own that's entered, and for nothing else.
   // A charge that isn't committed has to be refunded, since its receipt can't be dropped.
   claim rate.commit.calls.size == if result == :new { 1 } else { 0 }
@@ -294,7 +297,7 @@ fn save_if_new(id: PlayId, play: Play) -> Verdict? {
   // Only a new play needs the disk, so a resent one is answered even when that's full.
   verdict = Saved.state().judge(id, play, Clock.now())
   if verdict is not :new { return verdict }
-  _slot = Backlog.join(id, play) else return none
+  _slot = Backlog.join(id, play, Clock.monotonic()) else return none
   receipt = rate.try_charge(new_plays_per_venue, "{id.venue}", 1) else return none
   outcome = save(id, play)
   if outcome == :new {
@@ -310,6 +313,7 @@ fn save(id: PlayId, play: Play) -> Verdict? {
   match saver.submit(id, play) {
     :judged(verdict) => verdict
     :failed(failure) => {
+      Backlog.note_failure(Clock.monotonic())
       report_failure(failure)
       none
     }

@@ -63,7 +63,8 @@ test "a play that's resent while the disk is full doesn't use up its venue's lim
     expect rate.spend(new_plays_per_venue, "1", 9_000)
     Disk.free_bytes = 0
     for _ in 0..3 {
-      expect tasks.map_index(100, _ => submit(1, 1)).all(it => it is none)
+      expect tasks.map_index(100, i => submit(1, u64(i % 50))).all(it => it is none)
+      _ = tasks.sleep(500ms)
     }
 
     expect rate.remaining(new_plays_per_venue, "1").n >= 1_000
