@@ -44,4 +44,44 @@ def check_examples():
             assert f"Worldwide: rank {rank}\n" in shown, shown
 
 
+def check_sent(arguments, at, expected):
+    with listen() as server, subprocess.Popen(COMMAND + arguments) as demo:
+        try:
+            server.settimeout(60)
+            assert server.recv(512)[at:].startswith(expected), arguments
+        finally:
+            demo.kill()
+
+
+def check_numbers():
+    """Tries both sides of each end of every field. Their offsets and sizes are README.md's."""
+    for name, arguments, at, size in [
+        ("venue", "ANN 5 --venue {}", 5, 4),
+        ("cabinet", "ANN 5 --cabinet {}", 9, 4),
+        ("number", "ANN 5 --number {}", 13, 8),
+        ("game", "ANN 5 --game {}", 29, 4),
+        ("difficulty", "ANN 5 --difficulty {}", 33, 4),
+        ("continues", "ANN 5 --continues {}", 37, 2),
+        ("score", "ANN {}", 39, 8),
+        ("season", "--table plays --season {} 1", 21, 2),
+        ("season", "--table plays --season 2027 {}", 23, 1),
+        ("position", "--table plays --position {}", 36, 8),
+    ]:
+        for number in [0, 256**size - 1]:
+            check_sent(arguments.format(number).split(), at, number.to_bytes(size, "big"))
+        for number in [-1, 256**size, "x"]:
+            check_refused(name, arguments.format(number).split())
+    for name, value in [("port", 0), ("port", 65_536), ("rows", -1), ("rows", 21), ("host", "::1")]:
+        check_refused(name, ["--table", "plays", f"--{name}", str(value)])
+
+
+def check_initials():
+    for initials in ["", "A", " a", "~ ~"]:
+        check_sent([initials, "5"], 47, initials.encode().ljust(3))
+    for initials in ["ANN ", "A\x1f", "A\x7f", "AÉ", "ANÉ", b"\xff"]:
+        check_refused("initials", [initials, "5"])
+
+
+check_numbers()
+check_initials()
 check_examples()
