@@ -29,6 +29,8 @@ With `--player`, it shows where the player's best stands among the other players
     demo/cabinet.py --key $key --table players --rows 5
     demo/cabinet.py --key $key --table plays --world --season 2026 4 --position 11
 
+The demo refuses initials that are over three characters or aren't printable ASCII, and a number that doesn't fit its field's bytes. It then says what's wrong, sends nothing and exits with code 2. A number that fits is left for the server to judge.
+
 Each line of the venues file has a venue's number and a key of 64 hex digits, and `#` begins a comment. Keep it secret. If two venues have one key, in either case of hex digits, the server names both lines and exits with code 2. To add a venue or replace a key, edit it and restart the server. SIGTERM stops the server cleanly.
 
 Plays are saved in the data folder before they're answered, and are also all kept in memory. With 2 million by 100,000 players on one worldwide board, one core took about 6,000 new plays a second in 210 MB, and restarted in 4 seconds. Nothing removes old seasons or a cheat's scores, and one venue at its limit adds about 100 MB a day, or 200 MB if every play is by a new player.

@@ -91,7 +91,10 @@ def show(title, standing, play):
 
 
 def ask(args, request, version=1):
-    reply = send((args.host, args.port), args.key, request, version=version)
+    try:
+        reply = send((args.host, args.port), args.key, request, version=version)
+    except OSError as error:
+        sys.exit(f"can't send to host {args.host}: {error.strerror}")
     if not reply or not reply.season:
         sys.exit(reply.status if reply else "no answer")
     return reply
@@ -103,7 +106,7 @@ def show_status(reply):
 
 def enter_play(args):
     play = Play(args.venue, args.cabinet, args.number, int(time.time()), args.game,
-                args.difficulty, args.continues, args.score, args.initials.ljust(3).encode())
+                args.difficulty, args.continues, args.score, args.initials)
     reply = ask(args, play, version=2 if args.player else 1)
     show_status(reply)
     if reply.best:
@@ -138,24 +141,45 @@ def list_table(args):
         print(f"{row.rank:>6,}  {row.initials.decode()} {row.score:>12,}  {day}  venue {row.venue}")
 
 
+def initials(text):
+    if len(text) > 3 or not (text.isascii() and text.isprintable()):
+        raise argparse.ArgumentTypeError(f"{text!r} must be at most 3 printable ASCII characters")
+    return text.ljust(3).encode()
+
+
+def unsigned(bits, lowest=0):
+    """Returns a parser for a number that has to fit a field of that size."""
+    def number(text):
+        if not lowest <= int(text) < 2**bits:
+            raise argparse.ArgumentTypeError(f"{text} must be from {lowest} to {2**bits - 1}")
+        return int(text)
+
+    return number
+
+
 def main():
     parser = argparse.ArgumentParser(description=__doc__)
-    parser.add_argument("initials", nargs="?")
-    parser.add_argument("score", nargs="?", type=int)
+    parser.add_argument("initials", nargs="?", type=initials)
+    parser.add_argument("score", nargs="?", type=unsigned(64))
     parser.add_argument("--player", action="store_true", help="show the player's standing")
     parser.add_argument("--table", choices=["plays", "players"], help="list a table instead")
     parser.add_argument("--world", action="store_true", help="the world's table, not the venue's")
-    parser.add_argument("--position", type=int, default=1, help="the table's first row")
+    parser.add_argument("--position", type=unsigned(64), default=1, help="the table's first row")
     parser.add_argument("--rows", type=int, choices=range(21), default=0, metavar="ROWS",
                         help="how many rows to list: 1 to 20, or 0 for ten")
-    parser.add_argument("--season", type=int, nargs=2, default=(0, 0), metavar=("YEAR", "QUARTER"),
+    parser.add_argument("--season", type=unsigned(16), nargs=2, default=(0, 0),
+                        metavar=("YEAR", "QUARTER"),
                         help="the table's season, if it isn't the current one")
     parser.add_argument("--key", type=bytes.fromhex, required=True)
     parser.add_argument("--host", default="127.0.0.1")
-    numbers = dict(port=9000, venue=1, cabinet=1, game=1, difficulty=0, continues=0)
-    for name, default in dict(numbers, number=time.time_ns()).items():
-        parser.add_argument(f"--{name}", type=int, default=default)
+    parser.add_argument("--port", type=unsigned(16, lowest=1), default=9000)
+    for name, bits, default in [("venue", 32, 1), ("cabinet", 32, 1), ("game", 32, 1),
+                                ("difficulty", 32, 0), ("continues", 16, 0),
+                                ("number", 64, time.time_ns())]:
+        parser.add_argument(f"--{name}", type=unsigned(bits), default=default)
     args = parser.parse_intermixed_args()
+    if args.season[1] >= 2**8:
+        parser.error(f"argument --season: the quarter {args.season[1]} doesn't fit in a byte")
 
     if args.table and args.initials is None:
         list_table(args)
