@@ -11,11 +11,11 @@ None.
 5. Once I've been shown my standing, my score is never lost or changed.
 6. The points that I'm told I need are enough, and one fewer wouldn't be.
 7. Nobody can enter a score for my venue without its key, or use the server to flood someone else.
-8. Someone who replays one venue's requests gets no more replies than its allowance, and spends nothing of another venue's.
+8. Someone who replays one venue's requests gets no more replies than its allowance, and spends nothing of another venue's allowance.
 9. Nobody can enter a score for my venue with another venue's key.
 10. On a board of players I appear exactly once, with my best, and my rank is one more than the number of players with a higher best.
 11. Paging through an unchanging board shows each row exactly once, with the rank that its standing gives, even if I change the rows wanted from page to page.
-12. Reading tables changes no board, and can't be used to flood anyone or, once the venue's allowance is spent, to crowd out another venue.
+12. Reading tables changes no board, and can't be used to flood anyone. Once a venue's allowance is spent, its table requests alone can't crowd out another venue.
 13. I never get more rows than I asked for.
 14. A cabinet that sends 0 for the rows wanted gets just the replies that it got when that byte was padding.
 15. Plays that can't be saved, for whatever reason, never keep another venue from its tables or the standings of its saved plays.
@@ -41,6 +41,6 @@ None.
 - Every table reply spends one from the venue's allowance, however many rows it has, and nothing from its limit on new plays. Tables still work while plays can't be saved.
 - A venue may enter 10,000 new plays at once, and 10 a second after that. Any more are told to try later. Resends and plays that couldn't be saved don't count, except while they wait for the disk. A restart gives each venue its 10,000 again.
 - A venue's allowance for replies with any status but 0 is separate from that limit. It never stops a play from being entered, and never holds back a status 0. Only a request signed with the venue's key spends it, and a restart gives it back in full.
-- A replay may crowd out other venues for the second or two before it has spent its venue's allowance. The owner accepts that, and the allowance keeps its size.
+- A replay of one venue's requests may crowd out other venues for the second or two before it has spent that allowance. Replays of many venues' add up, and may do so for as long as they last: with a table request from each of 100 venues, 100,000 a second in all, another venue got about a quarter of its new plays answered for a minute, and about five in six after that. Slower pages or more venues are worse. The owner accepts that, and the allowance keeps its size.
 - While plays can't be saved, the server logs why once a minute, however many are told to try later. The store adds its own lines for each write that the disk fails.
 - All venues share the places for plays that are waiting for the disk. A play that's turned away spends from its venue's allowance, as any status 5 does.

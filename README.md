@@ -150,7 +150,9 @@ A slow clock that reads 2020 or later can't be told from a late play. Its plays 
 
 Each venue has an allowance for replies with any status but 0: 10,000 at once, and 100 a second after that. Once it's spent, a request that would get such a reply gets none, and its cabinet sends it again as usual. New plays are still entered, and get their status 0.
 
-So someone who captures a request and replays it, which takes no key, can delay that one venue's resends, refusals and tables for as long as they keep it up. Once the allowance is spent, other venues are answered as promptly as under the same number of wrongly signed datagrams: in about a millisecond, measured at 100,000 a second, with a play and with a page deep in a tie. Spending it took under a second with the play and 2 seconds with the page, and until then other venues' datagrams may be dropped. The other exception is while the disk is failing, when replays of a play that isn't saved yet can crowd out other venues' resends.
+So someone who captures a request and replays it, which takes no key, can delay that one venue's resends, refusals and tables for as long as they keep it up. **Replays can crowd out other venues too,** new plays included. These were measured at 100,000 datagrams a second in all:
+- **One venue's requests** do so until its allowance is spent, which took under a second with a play and 2 seconds with a page deep in a tie. After that, other venues were answered as under the same number of wrongly signed datagrams, in about a millisecond.
+- **Many venues' requests** do so for as long as they're replayed, since each venue's allowance adds 10,000 replies, and 100 more a second. With one table request from each of 100 venues, another venue got about a quarter of its new plays answered for a minute, and about five in six after that. Slower pages or more venues make it worse: with a page deep in a tie of 100,000, it got about one in ten, and still did after two minutes.
 
 ### Standing
 | Bytes | Field |
