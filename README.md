@@ -33,7 +33,7 @@ The demo refuses initials that are over three characters or aren't printable ASC
 
 Each line of the venues file has a venue's number and a key of 64 hex digits, and `#` begins a comment. Keep it secret. If two venues have one key, in either case of hex digits, the server names both lines and exits with code 2. To add a venue or replace a key, edit it and restart the server. SIGTERM stops the server cleanly.
 
-Plays are saved in the data folder before they're answered, and are also all kept in memory. With 2 million by 100,000 players on one worldwide board, one core took about 6,000 new plays a second in 210 MB, and restarted in 4 seconds. Nothing removes old seasons or a cheat's scores, and one venue at its limit adds about 100 MB a day, or 200 MB if every play is by a new player.
+Plays are saved in the data folder before they're answered, and are also all kept in memory. With 2 million by 100,000 players on one worldwide board, one core took about 6,000 new plays a second in 210 MB, and restarted in 4 seconds. Nothing removes old seasons or a cheat's scores, and one venue at its limit adds about 100 MB a day, or 200 MB if every play is by a new player. A day's 864,000 plays with random rules, seasons, scores and numbers, as a hacked cabinet could send, took about 400 MB.
 
 A board of 500,000 plays, of which 100,000 had one score and time and 10,000 were one player's, took 75 MB. Its first page, its last and that player's standing were each answered in under 0.2 ms, and a page deep in the tie in 0.3 ms.
 
