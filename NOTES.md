@@ -43,4 +43,4 @@ None.
 - A venue's allowance for replies with any status but 0 is separate from that limit. It never stops a play from being entered, and never holds back a status 0. Only a request signed with the venue's key spends it, and a restart gives it back in full.
 - A replay of one venue's requests may crowd out other venues for the second or two before it has spent that allowance. Replays of many venues' add up, and may do so for as long as they last: with a table request from each of 100 venues, 100,000 a second in all, another venue got about a quarter of its new plays answered for a minute, and about five in six after that. Slower pages or more venues are worse. The owner accepts that, and the allowance keeps its size.
 - While plays can't be saved, the server logs why once a minute, however many are told to try later. The store adds its own lines for each write that the disk fails.
-- All venues share the places for plays that are waiting for the disk. A play that's turned away spends from its venue's allowance, as any status 5 does.
+- All venues share the places for plays that are waiting for the disk, and the pause after a failed save. So saving "works again", for rule 16, once README.md's rule no longer turns the play away. A play that's turned away spends from its venue's allowance, as any status 5 does.

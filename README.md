@@ -33,7 +33,7 @@ The demo refuses initials that are over three characters or aren't printable ASC
 
 Each line of the venues file has a venue's number and a key of 64 hex digits, and `#` begins a comment. Keep it secret. If two venues have one key, in either case of hex digits, the server names both lines and exits with code 2. To add a venue or replace a key, edit it and restart the server. SIGTERM stops the server cleanly.
 
-Plays are saved in the data folder before they're answered, and are also all kept in memory. With 2 million by 100,000 players on one worldwide board, one core took about 6,000 new plays a second in 210 MB, and restarted in 4 seconds. Nothing removes old seasons or a cheat's scores, and one venue at its limit adds about 100 MB a day, or 200 MB if every play is by a new player. A day's 864,000 plays with random rules, seasons, scores and numbers, as a hacked cabinet could send, took about 400 MB.
+Plays are saved in the data folder before they're answered, and are also all kept in memory. With 2 million by 100,000 players on one worldwide board, the server took about 6,000 new plays a second in 210 MB, and restarted in 4 seconds. Nothing removes old seasons or a cheat's scores, and one venue at its limit adds about 100 MB a day, or 200 MB if every play is by a new player. A day's 864,000 plays with random rules, seasons, scores and numbers, as a hacked cabinet could send, took about 400 MB.
 
 A board of 500,000 plays, of which 100,000 had one score and time and 10,000 were one player's, took 75 MB. Its first page, its last and that player's standing were each answered in under 0.2 ms, and a page deep in the tie in 0.3 ms.
 
@@ -48,6 +48,8 @@ A new play is told to try later without being tried, with status 5 or, if its ve
 - for half a second after the save of any venue's play has failed, whether for the disk or for memory. Being turned away isn't a failed save.
 
 Any other new play is tried, unless its venue is over its limit on new plays. One that's waiting is answered when the disk is done, however long that takes. Plays are saved on a second core, so a disk that hangs holds up nothing else.
+
+So other venues still get their tables and resends. With memory full or every write failing, one got them all while unsaved plays were replayed 100,000 times a second: one play, 500 in turn, or one from each of 299 venues. A venue whose own cabinets are told to try later over 100 times a second will spend its allowance, and then miss its own tables too.
 
 ## What's proved
 The rules below share three gaps:
@@ -78,6 +80,9 @@ The rules below share three gaps:
 - A valid play is entered exactly when its number is unused, its time is in 2020 or later and at most 5 minutes ahead, and its season has begun. The exception is when its venue is over its limit on new plays, it's turned away by the rule above for plays that can't be saved, or saving fails. Only then is status 5 given.
 - Status 0 is only given once the play is on disk. No play is ever changed or removed.
 - If a play with that number is saved already, nothing is written. The status is 1 if the two differ in nothing but their time, and otherwise 2.
+- Standings and tables are only worked out from what the store has synced to disk.
+- The code that answers requests never touches the disk or the store. That it runs on another core from the code that does is only tested.
+- A play is only tried once it's on a list of at most 768 waiting plays, and every failed save, and nothing else, starts the half second. That the list has just the plays that are waiting, and that the half second runs from the failure, are only tested.
 - Each play that gets status 0 counts once against its venue's limit on new plays, and no other stays counted.
 
 **Datagrams**
@@ -96,7 +101,9 @@ The rules below share three gaps:
 - Ranks, rivals and the choice of milestone are compared with a plain list of plays, on generated games and on boards full of ties. So are players' bests and standings, and every table from every position, in pages of ten and of other lengths. test/run.py checks them again on the built server, with 30,000 plays, after killing it.
 - On a simulated network and disk: the whole server against a plain list, copies of a play that race each other, and that an answered play survives crashes, power failures and a full disk. Plays that differ in any one bit of their rules or numbers are still told apart after a restart.
 - That data from an earlier build, with a play dated 1970, still opens and keeps that play. That data without bests opens, and that finding them carries on after a start that was cut short or a full disk.
-- That tables are answered while the disk is full.
+- That tables and resends are answered while the disk is full, or a sync is stalled with 2,000 plays being resent, and that a play is entered once saving works again. test/stall.py makes the built server's writes and syncs hang, and is skipped if it can't use strace.
+- Two scripts take too long for `stet test --scripts`, so run them after `stet build`. slow/floods.py replays plays that can't be saved, and slow/long_stall.py stalls a sync for 100 seconds.
+- That the demo cabinet sends just what it's given, or refuses it (test/demo.py).
 - The sizes of a venue's limit on new plays and of its allowance for replies, that venues' allowances are counted apart, and that a restart gives them back.
 - That no key is written to the log, and that a failure to save is logged once a minute.
 
