@@ -53,7 +53,7 @@ So other venues still get their tables and resends. With memory full or every wr
 
 ## What's proved
 The rules below share three gaps:
-- **The library's store is trusted** to work as it says, and so is its mailbox, which takes a play to the core that saves it and brings back the verdict. For a rank or a board's size, it's proved to be asked to count just the right plays. That it counts and lists each of them once is only tested.
+- **The library's store is trusted** to work as it says, and so is its mailbox, which takes a play to the core that saves it and brings back the verdict. That the mailbox is hooked up to the proved code there is only tested. For a rank or a board's size, it's proved to be asked to count just the right plays. That it counts and lists each of them once is only tested.
 - **The clock is only tested.** The rules hold for whatever time the code takes to be now, and no proof says that this is the server's real time.
 - They're about requests that run to their end. One that panics gets no reply.
 

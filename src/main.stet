@@ -71,6 +71,7 @@ fn serve_until_stopped(address: net.Address, known_venues: Venues) {
 // other failure.
 fn main() {
   claim before serve_until_stopped(_, _) { upgrade.find_missing_bests returned _ }
+  claim before saver.Snapshot.new() { upgrade.find_missing_bests returned _ }
 
   system.private_file_modes()
   options = cli.read<Options>("standing")
