@@ -44,6 +44,17 @@ pub fn Reply.ranks(self) -> Text {
   "{season}, {local.rank} of {local.board_size} here, {world.rank} of {world.board_size} worldwide"
 }
 
+// Such as "best 900 (1), 1 of 4, 2 of 5", with the byte that says whether it's this play's.
+pub fn summary(standings: Standings) -> Text {
+  (score, byte) = standings.best else panic("it isn't a player's standing")
+  ranks = [standings.local, standings.world].map(it => "{it.rank} of {it.board_size}")
+  "best {score} ({byte}), {ranks.join(", ")}"
+}
+
+pub fn describe(rivals: [Rival]) -> Text {
+  rivals.map(it => "#{it.rank} {it.initials} {it.score} +{it.points_to_pass}").join(", ")
+}
+
 pub fn key_of(venue: u32) -> [u8; 32] { sha256.sha256("venue {venue}") }
 
 pub fn venues_file(venues: [u32]) -> Text {
@@ -129,6 +140,12 @@ pub fn try_send(game: Game, sender: Str = "cabinet", timeout: Duration = 30s) ->
 
 pub fn send(game: Game, sender: Str = "cabinet") -> Reply {
   try_send(game, sender) else panic("there was no reply")
+}
+
+pub fn standings_for(game: Game, status: Status) -> Standings {
+  reply = send(game)
+  expect reply.status == status
+  reply.standings else panic("it was refused")
 }
 
 // ## Many cabinets at once
@@ -260,4 +277,11 @@ pub fn try_list(listing: Listing, sender: Str = "cabinet", timeout: Duration = 3
 
 pub fn list(listing: Listing, sender: Str = "cabinet") -> Page {
   try_list(listing, sender)?.page else panic("there was no page")
+}
+
+// The season, the board's size, and each row's rank, initials, score and venue.
+pub fn table_of(listing: Listing) -> Text {
+  page = list(listing)
+  rows = page.rows.map(it => " #{it.rank} {it.initials} {it.score} @{it.venue}")
+  "{page.season}, {page.board_size}:{rows.join(",")}"
 }

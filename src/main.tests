@@ -7,7 +7,12 @@ import server/scenarios {
 }
 import ./cabinet {
   Game, Listing, Reply, Rival, Row, Standings, Status, keep_sending, key_of, list, scene_start,
-  send, send_bytes, signed_by, try_list, try_send, venues_file,
+  send, send_bytes, signed_by, try_list, try_send, venues_file, describe, summary, standings_for,
+  table_of,
+}
+import ./scenes/sample_boards {
+  enter_fifteen_plays_by_fourteen_players, enter_six_plays_by_four_players,
+  enter_ten_plays_by_five_players, game_by,
 }
 
 with scenarios
@@ -23,6 +28,25 @@ fn with_server_for(venues: [u32], scene: fn()) {
   )
 }
 
+// A request takes 100 ms of a scene's time, in which a venue's allowance would grow.
+fn with_clock_stopped(scene: fn()) {
+  with_server(() => {
+    main_host().set_clock_speed(0)
+    scene()
+  })
+}
+
+fn run_clock_for(time: Duration) {
+  main_host().set_clock_speed(100)
+  wait(time)
+  main_host().set_clock_speed(0)
+}
+
+fn cut_power_and_restart() {
+  power_loss()
+  start([])
+}
+
 test "a play is ranked at its venue and worldwide, and equal scores share a rank" {
   with_server(() => {
     expect send(Game { number: 1, score: 500 }).ranks() == "2027-Q1, 1 of 1 here, 1 of 1 worldwide"
@@ -34,10 +58,6 @@ test "a play is ranked at its venue and worldwide, and equal scores share a rank
     // A resent play is told where it stands now.
     expect send(Game { number: 1, score: 500 }).ranks() == "2027-Q1, 1 of 3 here, 2 of 4 worldwide"
   })
-}
-
-fn describe(rivals: [Rival]) -> Text {
-  rivals.map(it => "#{it.rank} {it.initials} {it.score} +{it.points_to_pass}").join(", ")
 }
 
 test "a reply has the nearest rivals, and the points that would pass each" {
@@ -307,40 +327,9 @@ test "no reply and no line of the log has a venue's key" {
 
 // ## Boards of players
 
-// Each is dated a second after the one with the number before.
-fn game_by(number: u64, initials: Str, score: u64) -> Game {
-  Game { number, initials, score, version: 2, played_at: 1_799_000_000 + number }
-}
-
-fn send_first_six() {
-  for game in [
-    game_by(1, "ACE", 900),
-    game_by(2, "ACE", 800),
-    game_by(3, "ACE", 700),
-    game_by(4, "BOB", 600),
-    game_by(5, "CAT", 600),
-    Game { ..game_by(6, "ACE", 650), venue: 2 },
-  ] {
-    expect send(Game { ..game, version: 1 }).status == :entered
-  }
-}
-
-fn standings_for(game: Game, status: Status) -> Standings {
-  reply = send(game)
-  expect reply.status == status
-  reply.standings else panic("it was refused")
-}
-
-// Such as "best 900 (1), 1 of 4, 2 of 5", with the byte that says whether it's this play's.
-fn summary(standings: Standings) -> Text {
-  (score, byte) = standings.best else panic("it isn't a player's standing")
-  ranks = [standings.local, standings.world].map(it => "{it.rank} of {it.board_size}")
-  "best {score} ({byte}), {ranks.join(", ")}"
-}
-
 test "a play in version 2 is ranked among players, and its copy in version 1 among plays" {
   with_server(() => {
-    send_first_six()
+    enter_six_plays_by_four_players()
     game = game_by(7, "DEE", 500)
     dee = standings_for(game, :entered)
     expect summary(dee) == "best 500 (1), 4 of 4, 5 of 5" and dee.local.milestone == (3, 100)
@@ -353,7 +342,7 @@ test "a play in version 2 is ranked among players, and its copy in version 1 amo
 
 test "a player's standing is that of their best, on any cabinet, as it is now" {
   with_server(() => {
-    send_first_six()
+    enter_six_plays_by_four_players()
     _ = send(game_by(7, "DEE", 500))
 
     ace = standings_for(Game { ..game_by(8, "ACE", 100), cabinet: 2 }, :entered)
@@ -392,7 +381,8 @@ test "a play in version 2 is refused just as in version 1, and is then nobody's 
   })
 }
 
-// A build that kept no bests wrote this. It has the first six plays, and DEE's 500.
+// A build that kept no bests wrote this. It has the plays of `enter_six_plays_by_four_players`, and
+// DEE's 500.
 const data_without_bests = embed "../test/data_without_bests/"
 
 fn start_on(data: [(Str, [u8])]) {
@@ -414,28 +404,9 @@ test "plays that were saved before there were boards of players count" {
 
 // ## Tables
 
-// The season, the board's size, and each row's rank, initials, score and venue.
-fn table_of(listing: Listing) -> Text {
-  page = list(listing)
-  rows = page.rows.map(it => " #{it.rank} {it.initials} {it.score} @{it.venue}")
-  "{page.season}, {page.board_size}:{rows.join(",")}"
-}
-
-fn send_first_ten() {
-  send_first_six()
-  for game in [
-    game_by(7, "DEE", 500),
-    Game { ..game_by(8, "ACE", 100), cabinet: 2 },
-    game_by(9, "BOB", 600),
-    game_by(10, "DEE", 650),
-  ] {
-    expect send(game).status == :entered
-  }
-}
-
 test "a table lists the plays or the players of a venue or the world, from any position" {
   with_server(() => {
-    send_first_ten()
+    enter_ten_plays_by_five_players()
     expect table_of(Listing {})
       == "2027-Q1, 5: #1 ACE 900 @1, #2 ACE 650 @2, #2 DEE 650 @1, #4 BOB 600 @1, #4 CAT 600 @1"
     expect list(Listing {}).rows[3].played_at == game_by(4, "BOB", 600).played_at
@@ -454,10 +425,11 @@ test "a table lists the plays or the players of a venue or the world, from any p
 
 test "a late play may become its player's best, but only in its own season and under its rules" {
   with_server(() => {
-    send_first_ten()
-    late = Game { ..game_by(11, "CAT", 600), played_at: time_of(:new_year) }
+    enter_ten_plays_by_five_players()
+    new_year: u64 = 1_798_761_600
+    late = Game { ..game_by(11, "CAT", 600), played_at: new_year }
     expect standings_for(late, :entered).best == (600, 1)
-    expect send(Game { ..game_by(12, "DEE", 5_000), played_at: time_of(:last_year) }).ranks()
+    expect send(Game { ..game_by(12, "DEE", 5_000), played_at: new_year - 1 }).ranks()
       == "2026-Q4, 1 of 1 here, 1 of 1 worldwide"
     expect send(Game { ..game_by(13, "DEE", 9_000), continues: 1 }).ranks()
       == "2027-Q1, 1 of 1 here, 1 of 1 worldwide"
@@ -542,7 +514,7 @@ test "players who tie in the same second are each on one page" {
 
 test "every table is the same after a restart, and while the disk is full" {
   with_server(() => {
-    send_first_ten()
+    enter_ten_plays_by_five_players()
     listing = Listing { venue: each(1, 2), world: each(0, 1), players: each(0, 1) }
     before = list(listing)
 
@@ -550,42 +522,18 @@ test "every table is the same after a restart, and while the disk is full" {
     expect send(game_by(11, "EVE", 999)).status == :try_later
     expect list(listing) == before
 
-    power_loss()
-    start([])
+    cut_power_and_restart()
     expect list(listing) == before
   })
 }
 
 // ## The rows wanted
 
-fn send_fifteen() {
-  for number, (initials, score) in [
-    ("AAA", 900),
-    ("AAA", 800),
-    ("BBB", 700),
-    ("CCC", 600),
-    ("DDD", 600),
-    ("EEE", 600),
-    ("FFF", 500),
-    ("GGG", 450),
-    ("HHH", 400),
-    ("III", 350),
-    ("JJJ", 300),
-    ("KKK", 250),
-    ("LLL", 200),
-    ("MMM", 150),
-  ] {
-    expect send(game_by(u64(number), initials, u64(score))).status == :entered
-  }
-
-  expect send(Game { ..game_by(14, "NNN", 100), venue: 2 }).status == :entered
-}
-
 fn world_plays(position: u64, rows: u8) -> Listing { Listing { players: 0, position, rows } }
 
 test "a table has the rows wanted, or all that remain" {
   with_server(() => {
-    send_fifteen()
+    enter_fifteen_plays_by_fourteen_players()
     expect table_of(world_plays(1, rows: 5))
       == "2027-Q1, 15: #1 AAA 900 @1, #2 AAA 800 @1, #3 BBB 700 @1, #4 CCC 600 @1, #4 DDD 600 @1"
     expect table_of(world_plays(6, rows: 3))
@@ -602,7 +550,7 @@ test "a table has the rows wanted, or all that remain" {
 
 test "a venue's own table of players has the rows wanted too" {
   with_server(() => {
-    send_fifteen()
+    enter_fifteen_plays_by_fourteen_players()
     eleven = Listing { world: 0, rows: 11 }
     expect list(eleven).rows.size == 11
     expect table_of(eleven).starts_with("2027-Q1, 13: #1 AAA 900 @1, #2 BBB 700 @1,")
@@ -613,7 +561,7 @@ test "a venue's own table of players has the rows wanted too" {
 
 test "0 rows wanted means ten" {
   with_clock_stopped(() => {
-    send_fifteen()
+    enter_fifteen_plays_by_fourteen_players()
     (zero, ten) = (world_plays(1, rows: 0), world_plays(1, rows: 10))
     expect list(zero).rows.size == 10 and table_of(zero).ends_with("#10 III 350 @1")
     expect send_bytes(zero.datagram()) == send_bytes(ten.datagram())
@@ -622,7 +570,7 @@ test "0 rows wanted means ten" {
 
 test "a request for over 20 rows is refused, even on an empty board" {
   with_server(() => {
-    send_fifteen()
+    enter_fifteen_plays_by_fourteen_players()
     for rows in u8(21)..=255 {
       expect try_list(world_plays(1, rows))?.status == :invalid
       expect try_list(Listing { year: 9999, quarter: 4, rows })?.status == :invalid
@@ -632,7 +580,7 @@ test "a request for over 20 rows is refused, even on an empty board" {
 
 test "a reply stops at 13 rows, so that it's smaller than its request" {
   with_server(() => {
-    send_fifteen()
+    enter_fifteen_plays_by_fourteen_players()
     for rows in u8(1)..=20 {
       listing = world_plays(1, rows)
       expect list(listing).rows.size == min(rows, 13)
@@ -645,7 +593,7 @@ test "a reply stops at 13 rows, so that it's smaller than its request" {
 
 test "paging shows each row once, even if the rows wanted change from page to page" {
   with_server(() => {
-    send_fifteen()
+    enter_fifteen_plays_by_fourteen_players()
     whole = list(world_plays(1, rows: 0)).rows + list(world_plays(11, rows: 0)).rows
     for first in u8(0)..=20 {
       for second in u8(0)..=20 {
@@ -661,20 +609,6 @@ test "paging shows each row once, even if the rows wanted change from page to pa
 }
 
 // ## Replays
-
-// A request takes 100 ms of a scene's time, in which a venue's allowance would grow.
-fn with_clock_stopped(scene: fn()) {
-  with_server(() => {
-    main_host().set_clock_speed(0)
-    scene()
-  })
-}
-
-fn run_clock_for(time: Duration) {
-  main_host().set_clock_speed(100)
-  wait(time)
-  main_host().set_clock_speed(0)
-}
 
 fn replay(game: Game, copies: Int) {
   for _ in 0..copies { expect send(game).status == :resent }
@@ -778,9 +712,8 @@ test "table replies spend their own venue's allowance, and not its limit on new 
 
 test "a table reply spends one from the allowance, however many rows it has" {
   with_clock_stopped(() => {
-    send_fifteen()
-    power_loss()
-    start([])
+    enter_fifteen_plays_by_fourteen_players()
+    cut_power_and_restart()
 
     listing = world_plays(1, rows: each(1, 12))
     for _ in 0..10_000 { expect list(listing).rows.size == listing.rows }
@@ -794,8 +727,7 @@ test "a restart gives a venue its whole allowance again" {
     game = Game { number: 1 }
     spend_allowance_on(game)
 
-    power_loss()
-    start([])
+    cut_power_and_restart()
     replay(game, 10_000)
     expect try_send(game) is none
   })
@@ -814,8 +746,7 @@ fn with_other_rules(game: Game) -> List<Game> {
 fn enter_and_restart(games: [Game]) -> List<Reply> {
   for game in games { expect send(game).status == :entered }
 
-  power_loss()
-  start([])
+  cut_power_and_restart()
   replies = games.map(game => send(game))
   expect replies.all(reply => reply.status == :resent)
   replies
@@ -934,10 +865,7 @@ test "statuses, seasons and ranks agree with a plain list of plays" (steps: Step
             played_at: time_of(when),
           })
         }
-        :crash => {
-          power_loss()
-          start([])
-        }
+        :crash => cut_power_and_restart()
       }
     }
   })
@@ -1010,8 +938,7 @@ test "the boards survive a power failure" {
     _ = send(Game { number: 1, score: 900, venue: 2 })
     before = send(Game { number: 2, score: 500 })
 
-    power_loss()
-    start([])
+    cut_power_and_restart()
     after = send(Game { number: 2, score: 500 })
     expect after.status == :resent and after.standings == before.standings
   })
@@ -1084,8 +1011,7 @@ test "whatever fails, a play that got its standing is kept, and none is entered 
     game = Game { number: 2, score: 500 }
     replies = simulate(() => tasks.map_index(2, i => try_send(game, "copy {i}")))
 
-    power_loss()
-    start([])
+    cut_power_and_restart()
     reply = send(game)
     expect reply.ranks() == "2027-Q1, 2 of 2 here, 2 of 2 worldwide"
     if replies.any(first => first?.standings is not none) { expect reply.status == :resent }
@@ -1098,8 +1024,7 @@ test "whatever fails, a play is saved together with its player's new best" {
     _ = send(first)
     _ = simulate(() => try_send(game_by(2, "ACE", 900), "second"))
 
-    power_loss()
-    start([])
+    cut_power_and_restart()
     best = if stored_rows("plays").size == 2 { "900 (0)" } else { "500 (1)" }
     expect summary(standings_for(first, :resent)) == "best {best}, 1 of 1, 1 of 1"
   })
