@@ -6,9 +6,8 @@ import server/scenarios {
   wait, write_file,
 }
 import ./cabinet {
-  Game, Listing, Reply, Rival, Row, Standings, Status, keep_sending, key_of, list, scene_start,
-  send, send_bytes, signed_by, try_list, try_send, venues_file, describe, summary, standings_for,
-  table_of,
+  Game, Listing, Reply, Row, Standings, describe, key_of, list, scene_start, send, send_bytes,
+  signed_by, standings_for, summary, table_of, try_list, try_send, venues_file,
 }
 import ./scenes/sample_boards {
   enter_fifteen_plays_by_fourteen_players, enter_six_plays_by_four_players,
@@ -17,9 +16,9 @@ import ./scenes/sample_boards {
 
 with scenarios
 
-fn with_server(scene: fn()) { with_server_for([1, 2], scene) }
+pub fn with_server(scene: fn()) { with_server_for([1, 2], scene) }
 
-fn with_server_for(venues: [u32], scene: fn()) {
+pub fn with_server_for(venues: [u32], scene: fn()) {
   scenarios.run(
     main,
     settings: ["--listen", "127.0.0.1:8090", "--venues", "venues.txt"],
@@ -29,20 +28,20 @@ fn with_server_for(venues: [u32], scene: fn()) {
 }
 
 // A request takes 100 ms of a scene's time, in which a venue's allowance would grow.
-fn with_clock_stopped(scene: fn()) {
+pub fn with_clock_stopped(scene: fn()) {
   with_server(() => {
     main_host().set_clock_speed(0)
     scene()
   })
 }
 
-fn run_clock_for(time: Duration) {
+pub fn run_clock_for(time: Duration) {
   main_host().set_clock_speed(100)
   wait(time)
   main_host().set_clock_speed(0)
 }
 
-fn cut_power_and_restart() {
+pub fn cut_power_and_restart() {
   power_loss()
   start([])
 }
@@ -209,21 +208,6 @@ test "a new play may be dated from the first second of 2020" {
   })
 }
 
-// An earlier build wrote this, and entered its one play in 1970. The log's spare room is left out.
-const data_from_1970 = embed "../test/data_from_1970/"
-
-test "a play that was saved with a date before 2020 stays as it is" {
-  with_server(() => {
-    start_on(data_from_1970)
-    reply = send(Game { number: 1, played_at: each(600, scene_start) })
-    expect reply.status == :resent and reply.ranks() == "1970-Q1, 1 of 1 here, 1 of 1 worldwide"
-    expect send(Game { number: 1, version: 2 }).ranks() == "1970-Q1, 1 of 1 here, 1 of 1 worldwide"
-    expect table_of(Listing { year: 1970, quarter: 1 }) == "1970-Q1, 1: #1 ANN 1000 @1"
-    expect send(Game { number: 2, played_at: 600 }).status == :wrong_clock
-    expect send(Game { number: 2 }).ranks() == "2027-Q1, 1 of 1 here, 1 of 1 worldwide"
-  })
-}
-
 test "a play with a field out of range is refused" {
   with_server(() => {
     for game in [
@@ -381,27 +365,6 @@ test "a play in version 2 is refused just as in version 1, and is then nobody's 
   })
 }
 
-// A build that kept no bests wrote this. It has the plays of `enter_six_plays_by_four_players`, and
-// DEE's 500.
-const data_without_bests = embed "../test/data_without_bests/"
-
-fn start_on(data: [(Str, [u8])]) {
-  send_sigterm()
-  for (name, bytes) in data { write_file("old/{name}", bytes) }
-
-  start(["--listen", "127.0.0.1:8090", "--venues", "venues.txt", "--data", "old"])
-}
-
-test "plays that were saved before there were boards of players count" {
-  with_server(() => {
-    start_on(data_without_bests)
-    expect table_of(Listing {})
-      == "2027-Q1, 5: #1 ACE 900 @1, #2 ACE 650 @2, #3 BOB 600 @1, #3 CAT 600 @1, #5 DEE 500 @1"
-    expect summary(standings_for(game_by(7, "DEE", 500), :resent)) == "best 500 (1), 4 of 4, 5 of 5"
-    expect summary(standings_for(game_by(8, "ACE", 1), :entered)) == "best 900 (0), 1 of 4, 1 of 5"
-  })
-}
-
 // ## Tables
 
 test "a table lists the plays or the players of a venue or the world, from any position" {
@@ -509,21 +472,6 @@ test "players who tie in the same second are each on one page" {
     expect pages.map(rows => rows.size) == [10, 10, 5]
     expect pages.flat_map(rows => rows.map(row => "#{row.rank} {row.initials}"))
       == games.map(game => "#1 {game.initials}")
-  })
-}
-
-test "every table is the same after a restart, and while the disk is full" {
-  with_server(() => {
-    enter_ten_plays_by_five_players()
-    listing = Listing { venue: each(1, 2), world: each(0, 1), players: each(0, 1) }
-    before = list(listing)
-
-    set_disk_fault(:full)
-    expect send(game_by(11, "EVE", 999)).status == :try_later
-    expect list(listing) == before
-
-    cut_power_and_restart()
-    expect list(listing) == before
   })
 }
 
@@ -871,123 +819,7 @@ test "statuses, seasons and ranks agree with a plain list of plays" (steps: Step
   })
 }
 
-// ## Races and failures
-
-test "copies of a play that arrive together are entered once" {
-  with_server(() => {
-    set_disk_fault(each(:ok, :slow(1s)))
-    replies =
-      simulate(only: [], () => tasks.map_index(3, i => send(Game { number: 1 }, "copy {i}")))
-    answers = replies.map(it => if it.status == :try_later { send(Game { number: 1 }) } else { it })
-    expect answers.map(it => it.status.name).sorted() == ["entered", "resent", "resent"]
-    expect replies.any(it => it.status == :entered)
-    for answer in answers {
-      expect answer.ranks() == "2027-Q1, 1 of 1 here, 1 of 1 worldwide"
-    }
-  })
-}
-
-test "of two plays that arrive together with one number, only one is entered" {
-  with_server(() => {
-    replies = simulate(only: [], () => {
-      tasks.map([u64(10), 20], score => send(Game { number: 1, score }, "score {score}"))
-    })
-
-    expect replies.map(reply => reply.status.name).sorted() == ["entered", "number_taken"]
-  })
-}
-
-test "cabinets that finish together are all ranked" {
-  with_server(() => {
-    games = List.filled_by(4, i => Game { number: 1, cabinet: u32(i), score: u64(100 - i) })
-    replies = simulate(only: [], () => tasks.map(games, game => send(game, "at {game.cabinet}")))
-    expect replies.all(reply => reply.status == :entered)
-    for i, game in games {
-      expect send(game).ranks() == "2027-Q1, {i + 1} of 4 here, {i + 1} of 4 worldwide"
-    }
-  })
-}
-
-test "a player who finishes on several cabinets together has one best" {
-  with_server(() => {
-    games = List.filled_by(3, i => Game { ..game_by(1, "ACE", u64(min(i, 1))), cabinet: u32(i) })
-    replies = simulate(only: [], () => tasks.map(games, game => send(game, "at {game.cabinet}")))
-    expect replies.all(reply => reply.ranks() == "2027-Q1, 1 of 1 here, 1 of 1 worldwide")
-    expect games.filter_map(game => standings_for(game, :resent).best) == [(1, 0), (1, 1), (1, 0)]
-  })
-}
-
-test "a table that's read while a new best is being saved shows its player once" {
-  with_server(() => {
-    _ = send(game_by(1, "ACE", 500))
-    set_disk_fault(:slow(1s))
-    (_, during) = tasks.all(
-      () => send(game_by(2, "ACE", 900), "player"),
-      () => {
-        wait(100ms)
-        table_of(Listing {})
-      },
-    )
-    expect during == "2027-Q1, 1: #1 ACE 500 @1"
-    expect table_of(Listing {}) == "2027-Q1, 1: #1 ACE 900 @1"
-  })
-}
-
-test "the boards survive a power failure" {
-  with_server(() => {
-    _ = send(Game { number: 1, score: 900, venue: 2 })
-    before = send(Game { number: 2, score: 500 })
-
-    cut_power_and_restart()
-    after = send(Game { number: 2, score: 500 })
-    expect after.status == :resent and after.standings == before.standings
-  })
-}
-
-test "while the disk is full, a new play has to wait and a resent one is answered" {
-  with_server(() => {
-    _ = send(Game { number: 1, score: 500 })
-    set_disk_fault(:full)
-    expect send(Game { number: 2, score: 900 }).status == :try_later
-    expect send(Game { number: 1, score: 500 }).ranks() == "2027-Q1, 1 of 1 here, 1 of 1 worldwide"
-
-    set_disk_fault(:ok)
-    wait(500ms)
-    expect send(Game { number: 2, score: 900 }).status == :entered
-  })
-}
-
-test "while plays can't be saved, the log says so once a minute" {
-  with_server(() => {
-    set_disk_fault(:full)
-    for _ in 0..2 {
-      since = checkpoint()
-      for number in u64(1)..=10 {
-        for venue in u32(1)..=2 { expect send(Game { number, venue }).status == :try_later }
-      }
-
-      expect since.log_lines().count(line => line.contains("can't save a play")) == 1
-      wait(1m)
-    }
-  })
-}
-
-test "a play is answered even if saving it runs past the time limit" {
-  with_server(() => {
-    set_disk_fault(:slow(8s))
-    (saving, queued) = tasks.all(
-      () => send(Game { number: 1 }, "first"),
-      () => {
-        wait(100ms)
-        send(Game { number: 2 }, "second")
-      },
-    )
-    expect saving.status == :entered and queued.status == :entered
-
-    set_disk_fault(:ok)
-    expect send(Game { number: 2 }).ranks() == "2027-Q1, 1 of 2 here, 1 of 2 worldwide"
-  })
-}
+// ## Starting and stopping
 
 test "a shutdown answers a play that's being saved" {
   with_server(() => {
@@ -1001,131 +833,5 @@ test "a shutdown answers a play that's being saved" {
       },
     )
     expect reply.status == :entered and since.exit_codes() == [0]
-  })
-}
-
-// This runs many times, with a crash, a power loss, a full disk or a failed sync at each write.
-test "whatever fails, a play that got its standing is kept, and none is entered twice" {
-  with_server(() => {
-    _ = send(Game { number: 1, score: 900 })
-    game = Game { number: 2, score: 500 }
-    replies = simulate(() => tasks.map_index(2, i => try_send(game, "copy {i}")))
-
-    cut_power_and_restart()
-    reply = send(game)
-    expect reply.ranks() == "2027-Q1, 2 of 2 here, 2 of 2 worldwide"
-    if replies.any(first => first?.standings is not none) { expect reply.status == :resent }
-  })
-}
-
-test "whatever fails, a play is saved together with its player's new best" {
-  with_server(() => {
-    first = game_by(1, "ACE", 500)
-    _ = send(first)
-    _ = simulate(() => try_send(game_by(2, "ACE", 900), "second"))
-
-    cut_power_and_restart()
-    best = if stored_rows("plays").size == 2 { "900 (0)" } else { "500 (1)" }
-    expect summary(standings_for(first, :resent)) == "best {best}, 1 of 1, 1 of 1"
-  })
-}
-
-// ## Plays that can't be saved
-
-const saved_game = Game { number: 1, initials: "AAA", score: 500 }
-
-fn with_saved_game(scene: fn()) {
-  with_server_for(List.filled_by(300, i => u32(i + 1)), () => {
-    expect send(saved_game).status == :entered
-    scene()
-  })
-}
-
-// Venue 1 asks five times a second, is answered at once, and is shown no play but its own.
-fn expect_venue_1_served_for(time: Duration) {
-  end = Clock.monotonic() + time
-  while Clock.monotonic() < end {
-    expect try_list(Listing { players: 0 }, timeout: 100ms)?.page?.board_size == 1
-    reply = try_send(saved_game, timeout: 100ms) else panic("the resend got no reply")
-    expect reply.status == :resent and reply.ranks() == "2027-Q1, 1 of 1 here, 1 of 1 worldwide"
-  }
-}
-
-test "a stalled sync holds up only the plays that are waiting for it" {
-  with_saved_game(() => {
-    games = List.filled_by(200 * each(1, 10), i => Game {
-      venue: u32(2 + i % 200),
-      cabinet: u32(i / 200),
-      number: 1,
-      score: 100,
-    })
-
-    stall_end = Clock.monotonic() + 20s
-    set_disk_fault(:slow(20s))
-    (answers, _) = tasks.all(
-      () => keep_sending(games),
-      () => {
-        expect_venue_1_served_for(19.7s)
-        set_disk_fault(:ok)
-      },
-    )
-    expect answers.all(it => it.status is :entered | :resent and it.at >= stall_end)
-    expect list(Listing { players: 0 }).board_size == 1 + games.size
-  })
-}
-
-test "no crowd of waiting plays silences the server, whatever they have in common" {
-  with_saved_game(() => {
-    (venues, numbers, scores, times) =
-      (each(1, 299), each(1, 1_200), each(1, 1_200), each(1, 1_200))
-    games = List.filled_by(1_200, i => Game {
-      venue: u32(2 + i % venues),
-      number: u64(i % numbers),
-      score: u64(i % scores),
-      played_at: u64(scene_start - i % times),
-      version: u8(1 + i % 2),
-    })
-
-    set_disk_fault(:slow(1s))
-    _ = tasks.all(
-      () => keep_sending(games),
-      () => {
-        expect_venue_1_served_for(700ms)
-        set_disk_fault(:ok)
-      },
-    )
-    expect list(Listing { players: 0 }).board_size == 1 + max(venues, numbers)
-  })
-}
-
-test "a replayed play isn't tried on a failing disk again and again" {
-  with_saved_game(() => {
-    game = Game { number: 1, venue: 5 }
-    set_disk_fault(each(:full, :error))
-    expect send(game).status == :try_later
-
-    changes_tried = main_host().edit_disk(disk => disk.changes_tried)
-    for _ in 0..3 { expect send(game).status == :try_later }
-
-    expect main_host().edit_disk(disk => disk.changes_tried) == changes_tried
-    expect_venue_1_served_for(1s)
-  })
-}
-
-test "once writes work again a play is entered, though its venue's allowance is kept spent" {
-  with_saved_game(() => {
-    game = Game { number: 1, venue: 5, initials: "BBB", score: 700 }
-    main_host().set_clock_speed(0)
-    set_disk_fault(:full)
-    for _ in 0..10_000 { expect send(game).status == :try_later }
-
-    expect try_send(game) is none
-    set_disk_fault(:ok)
-    run_clock_for(2s)
-    for _ in 0..200 { _ = list(Listing { venue: 5 }) }
-
-    expect try_list(Listing { venue: 5 }) is none
-    reply = send(game)
-    expect reply.status == :entered and reply.ranks() == "2027-Q1, 1 of 1 here, 1 of 2 worldwide"
   })
 }
