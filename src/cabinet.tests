@@ -219,6 +219,8 @@ pub data Listing {
   rows: u8 = 0,
 }
 
+pub fn world_plays(position: u64, rows: u8) -> Listing { Listing { players: 0, position, rows } }
+
 pub data Row { initials: Text, score: u64, rank: u64, venue: u32, played_at: u64 }
 pub data Page { season: Text, board_size: u64, rows: List<Row> }
 pub data TableReply { server_time: u64, status: Status, page: Page? }
