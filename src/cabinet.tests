@@ -8,6 +8,47 @@ import server/scenarios { main_host, udp_connect_to, write_bytes }
 
 pub const scene_start = 1_803_891_600  // 2027-03-01 09:00 UTC
 
+// These are in the order of their codes.
+pub type Status = entered | resent | number_taken | wrong_clock | invalid | try_later | listed
+
+pub fn key_of(venue: u32) -> [u8; 32] { sha256.sha256("venue {venue}") }
+
+pub fn venues_file(venues: [u32]) -> Text {
+  venues.map(venue => "{venue} {codec.hex(key_of(venue))}\n").join("")
+}
+
+pub fn signed_by(venue: u32, message: [u8]) -> List<u8> {
+  concat([message, sha256.hmac_bytes(key_of(venue), message)])
+}
+
+// Every request has one of these, and its reply repeats it.
+data RequestId { venue: u32, cabinet: u32, number: u64 }
+
+fn RequestId.bytes(self) -> List<u8> {
+  concat([@venue.be_bytes(), @cabinet.be_bytes(), @number.be_bytes()])
+}
+
+// Checks that a reply is of this kind, is for this request and is signed by its venue. Returns the
+// server's time, the status and the fields that follow.
+fn open_reply(bytes: [u8], kind: [u8], id: RequestId) -> (u64, Status, cursor.Cursor) {
+  message = bytes[..bytes.size - 32]
+  expect bytes == signed_by(id.venue, message)
+
+  var fields = cursor.new(message)
+  expect fields.bytes(5) == kind and fields.bytes(16) == id.bytes()
+  server_time = fields.be64()
+  status = Status.all[fields.u8()]
+  (server_time, status, fields)
+}
+
+// Returns the reply, which is empty if there wasn't one.
+pub fn send_bytes(bytes: [u8], sender: Str = "cabinet", timeout: Duration = 30s) -> List<u8> {
+  udp_connect_to(sender, 8090)
+  write_bytes(sender, bytes, timeout).bytes()
+}
+
+// ## Plays
+
 pub data Game {
   number: u64,
   score: u64 = 1_000,
@@ -20,9 +61,6 @@ pub data Game {
   continues: u16 = 0,
   version: u8 = 1,
 }
-
-// These are in the order of their codes.
-pub type Status = entered | resent | number_taken | wrong_clock | invalid | try_later | listed
 
 pub data Rival { initials: Text, score: u64, rank: u64, points_to_pass: u64 }
 
@@ -55,20 +93,14 @@ pub fn describe(rivals: [Rival]) -> Text {
   rivals.map(it => "#{it.rank} {it.initials} {it.score} +{it.points_to_pass}").join(", ")
 }
 
-pub fn key_of(venue: u32) -> [u8; 32] { sha256.sha256("venue {venue}") }
-
-pub fn venues_file(venues: [u32]) -> Text {
-  venues.map(venue => "{venue} {codec.hex(key_of(venue))}\n").join("")
-}
-
-pub fn signed_by(venue: u32, message: [u8]) -> List<u8> {
-  concat([message, sha256.hmac_bytes(key_of(venue), message)])
+fn Game.id(self) -> RequestId {
+  RequestId { venue: @venue, cabinet: @cabinet, number: @number }
 }
 
 pub fn Game.datagram(self) -> List<u8> { signed_by(@venue, @message()) }
 
 pub fn Game.message(self) -> List<u8> {
-  var out = concat(["PLAY", [@version], @id_bytes()])
+  var out = concat(["PLAY", [@version], @id().bytes()])
   out.put_be64(@played_at)
   out.put_be32(@game)
   out.put_be32(@difficulty)
@@ -79,18 +111,8 @@ pub fn Game.message(self) -> List<u8> {
   out
 }
 
-fn Game.id_bytes(self) -> List<u8> {
-  concat([@venue.be_bytes(), @cabinet.be_bytes(), @number.be_bytes()])
-}
-
 fn Game.read_reply(self, bytes: [u8]) -> Reply {
-  message = bytes[..bytes.size - 32]
-  expect bytes == signed_by(@venue, message)
-
-  var fields = cursor.new(message)
-  expect fields.bytes(4) == "RANK" and fields.u8() == @version and fields.bytes(16) == @id_bytes()
-  server_time = fields.be64()
-  status = Status.all[fields.u8()]
+  var (server_time, status, fields) = open_reply(bytes, concat(["RANK", [@version]]), @id())
   standings = if status is :entered | :resent { some(@read_standings(edit fields)) } else { none }
   expect fields.is_at_end()
   Reply { server_time, status, standings }
@@ -124,12 +146,6 @@ fn read_rivals(edit fields: cursor.Cursor) -> List<Rival> {
   }
 
   rivals
-}
-
-// Returns the reply, which is empty if there wasn't one.
-pub fn send_bytes(bytes: [u8], sender: Str = "cabinet", timeout: Duration = 30s) -> List<u8> {
-  udp_connect_to(sender, 8090)
-  write_bytes(sender, bytes, timeout).bytes()
 }
 
 pub fn try_send(game: Game, sender: Str = "cabinet", timeout: Duration = 30s) -> Reply? {
@@ -225,10 +241,14 @@ pub data Row { initials: Text, score: u64, rank: u64, venue: u32, played_at: u64
 pub data Page { season: Text, board_size: u64, rows: List<Row> }
 pub data TableReply { server_time: u64, status: Status, page: Page? }
 
+fn Listing.id(self) -> RequestId {
+  RequestId { venue: @venue, cabinet: @cabinet, number: @number }
+}
+
 pub fn Listing.datagram(self) -> List<u8> { signed_by(@venue, @message()) }
 
 pub fn Listing.message(self) -> List<u8> {
-  var out = concat(["LIST\x01", @id_bytes(), @year.be_bytes(), [@quarter]])
+  var out = concat(["LIST\x01", @id().bytes(), @year.be_bytes(), [@quarter]])
   out.put_be32(@game)
   out.put_be32(@difficulty)
   out.put_be16(@continues)
@@ -239,18 +259,8 @@ pub fn Listing.message(self) -> List<u8> {
   out
 }
 
-fn Listing.id_bytes(self) -> List<u8> {
-  concat([@venue.be_bytes(), @cabinet.be_bytes(), @number.be_bytes()])
-}
-
 fn Listing.read_reply(self, bytes: [u8]) -> TableReply {
-  message = bytes[..bytes.size - 32]
-  expect bytes == signed_by(@venue, message)
-
-  var fields = cursor.new(message)
-  expect fields.bytes(5) == "ROWS\x01" and fields.bytes(16) == @id_bytes()
-  server_time = fields.be64()
-  status = Status.all[fields.u8()]
+  var (server_time, status, fields) = open_reply(bytes, "ROWS\x01", @id())
   page = if status is :listed { some(read_page(edit fields)) } else { none }
   expect fields.is_at_end()
   TableReply { server_time, status, page }

@@ -1,20 +1,9 @@
 import random
 import system { FakeDisk }
-import server/rules
 import server/saved_state
-import ./play { Rules }
-import ./state { Verdict, database }
+import ./state { database, play_with, save }
 
 with Fs, Disk, FileInfo, FileControl = FakeDisk.new()
-
-fn play_with(score: Score, difficulty: u32) -> Play {
-  rules = Rules { game: 1, difficulty, continues: 0 }
-  Play { rules, score, initials: "ANN", played_at: 1_700_000_000 }
-}
-
-fn save(id: PlayId, play: Play) -> Verdict {
-  database.change(rules.no_caller(), (state, tx) => state.enter(id, play, tx.now))
-}
 
 fn expect_counted_right(plays: Plays, board: Board) {
   expect places_on(plays, board).count() == Set.of(places_on(plays, board).keys()).size

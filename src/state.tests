@@ -4,12 +4,12 @@ import ./play { Rules, Score }
 
 with Fs, Disk, FileInfo, FileControl = FakeDisk.new()
 
-fn play_with(score: Score) -> Play {
-  rules = Rules { game: 1, difficulty: 0, continues: 0 }
+pub fn play_with(score: Score, difficulty: u32 = 0) -> Play {
+  rules = Rules { game: 1, difficulty, continues: 0 }
   Play { rules, score, initials: "ANN", played_at: 1_700_000_000 }
 }
 
-fn save(id: PlayId, play: Play) -> Verdict {
+pub fn save(id: PlayId, play: Play) -> Verdict {
   database.change(rules.no_caller(), (state, tx) => state.enter(id, play, tx.now))
 }
 
