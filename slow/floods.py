@@ -9,20 +9,21 @@ import os
 import random
 import resource
 import sys
-import tempfile
 import time
 from pathlib import Path
+from subprocess import DEVNULL
 
 sys.dont_write_bytecode = True
 sys.path.insert(0, str(Path(__file__).resolve().parent.parent / "test"))
-from harness import SAVED, TABLE, ask, connect, fresh_server, play, signed, statuses
+from harness import (SAVED, TABLE, ask, connect, enter, fresh_server, play, running_server,
+                     server_folder, signed, statuses)
 
 FLOOD_RATE = 100_000
 PROBES = 200
 REPLAYS = {
     "one play": [play(5, 1)],
     "500 plays": [play(5, number) for number in range(500)],
-    "a play from every other venue": [play(venue, 10**9) for venue in range(2, 301)],
+    "a play from each of 299 venues": [play(venue, 10**9) for venue in range(2, 301)],
 }
 
 rng = random.Random(1)
@@ -84,13 +85,14 @@ def check_replays(fault, process):
 
 
 def main():
-    with tempfile.TemporaryDirectory() as data:
-        with fresh_server(data, STET_MEMORY="64M"):
+    with server_folder() as folder:
+        with running_server(folder, stderr=DEVNULL, STET_MEMORY="64M"):
+            enter(SAVED)
             fill_memory()
         # At the same limit, a play might fit into memory that the other requests had held.
-        with fresh_server(data, STET_MEMORY="58M") as process:
+        with running_server(folder, stderr=DEVNULL, STET_MEMORY="58M") as process:
             results = check_replays("full memory", process)
-    with fresh_server() as process:
+    with fresh_server(SAVED, stderr=DEVNULL) as process:
         resource.prlimit(process.pid, resource.RLIMIT_FSIZE, (0, 0))
         results += check_replays("failing writes", process)
     assert all(results), "a replay crowded out another venue"

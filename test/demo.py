@@ -1,12 +1,12 @@
 #!/usr/bin/env python3
-"""Checks that the demo cabinet sends just what it was given, or else refuses and sends nothing."""
+"""Checks what the demo cabinet sends, what it refuses to send, and what it prints."""
 import select
 import socket
 import subprocess
 import sys
 
 sys.dont_write_bytecode = True
-from harness import ADDRESS, KEYS, cabinet, fresh_server
+from harness import ADDRESS, KEYS, cabinet, fresh_server, play
 
 COMMAND = [sys.executable, cabinet.__file__, "--port", str(ADDRESS[1]), "--key", KEYS[1].hex()]
 
@@ -15,6 +15,10 @@ def listen():
     server = socket.socket(socket.AF_INET, socket.SOCK_DGRAM)
     server.bind(ADDRESS)
     return server
+
+
+def lines_shown(arguments):
+    return subprocess.check_output(COMMAND + arguments.split(), text=True, timeout=60).splitlines()
 
 
 def check_refused(culprit, arguments):
@@ -40,8 +44,8 @@ def check_examples():
         check_refused(culprit, arguments.split())
     with fresh_server():
         for arguments, rank in [("ANN 900", "1 of 1"), ("CY 0", "2 of 2")]:
-            shown = subprocess.check_output(COMMAND + arguments.split(), text=True, timeout=60)
-            assert f"Worldwide: rank {rank}\n" in shown, shown
+            shown = lines_shown(arguments)
+            assert f"Worldwide: rank {rank}" in shown, shown
 
 
 def check_sent(arguments, at, expected):
@@ -82,6 +86,21 @@ def check_initials():
         check_refused("initials", [initials, "5"])
 
 
+def check_tables():
+    # These are in the board's order. They tie in pairs, with scores from 18 digits down to 0.
+    size = 1_200
+    board = [play(1 + at // 3, at, (size - 1 - at) // 2 * 10**15, b"%03d" % (at % 1000))
+             for at in range(size)]
+    with fresh_server(*board):
+        for skipped, rows in [(0, 0), (0, 5), (0, 13), (0, 20), (size - 15, 20), (size, 20)]:
+            shown = lines_shown(
+                f"--table plays --world --season 2023 4 --position {skipped + 1} --rows {rows}")
+            expected = [[row.initials.decode(), f"{row.score:,}"]
+                        for row in board[skipped:skipped + (rows or 10)]]
+            assert [line.split()[1:3] for line in shown[2:]] == expected, shown
+
+
 check_numbers()
 check_initials()
 check_examples()
+check_tables()

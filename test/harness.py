@@ -1,4 +1,4 @@
-"""Starts the built server for a script, with 300 venues and one saved play of venue 1's."""
+"""Starts the built server for a script, and sends it requests."""
 import contextlib
 import os
 import socket
@@ -14,7 +14,7 @@ import cabinet
 
 PROGRAM = os.environ.get("PROGRAM", PROJECT / "tmp" / "main")
 ADDRESS = ("127.0.0.1", int(os.environ.get("PORT", 9000)))
-KEYS = {venue: os.urandom(32) for venue in range(1, 301)}
+KEYS = {venue: os.urandom(32) for venue in range(1, 501)}
 
 
 def play(venue, number, score=100, initials=b"BBB"):
@@ -25,12 +25,21 @@ SAVED = play(1, 1, 500, b"AAA")
 TABLE = cabinet.Query(1, 1, 0, 2023, 4, 1, 0, 0, world=1, players=0, position=1, rows=0)
 
 
-def signed(request):
-    return cabinet.encode(KEYS[request.venue], request)
+def signed(request, version=1):
+    return cabinet.encode(KEYS[request.venue], request, version)
+
+
+def read_reply(datagram):
+    return cabinet.decode(KEYS[int.from_bytes(datagram[5:9], "big")], datagram)
 
 
 def ask(request, tries=5):
     return cabinet.send(ADDRESS, KEYS[request.venue], request, tries)
+
+
+def enter(*plays):
+    for request in plays:
+        assert ask(request).world, request
 
 
 def connect():
@@ -46,21 +55,37 @@ def statuses(server, seconds):
         while (left := end - time.monotonic()) > 0:
             server.settimeout(left)
             datagram = server.recv(512)
-            yield cabinet.decode(KEYS[int.from_bytes(datagram[5:9], "big")], datagram).status
+            yield read_reply(datagram).status
+
+
+def server_command():
+    return [PROGRAM, "--listen", "%s:%d" % ADDRESS, "--venues", "venues.txt"]
 
 
 @contextlib.contextmanager
-def fresh_server(data="data", **environment):
+def server_folder():
+    """Yields a folder to run the server in, which has the venues file and no data yet."""
     with tempfile.TemporaryDirectory() as folder:
         lines = [f"{venue} {key.hex()}\n" for venue, key in KEYS.items()]
         Path(folder, "venues.txt").write_text("".join(lines))
-        command = [PROGRAM, "--listen", "%s:%d" % ADDRESS, "--venues", "venues.txt", "--data", data]
-        process = subprocess.Popen(command, cwd=folder, env=os.environ | environment,
-                                   stdout=subprocess.PIPE, stderr=subprocess.DEVNULL)
+        yield folder
+
+
+@contextlib.contextmanager
+def running_server(folder, stderr=None, **environment):
+    """Yields the server's process once it's listening, and kills it afterward."""
+    with subprocess.Popen(server_command(), cwd=folder, env=os.environ | environment,
+                          stdout=subprocess.PIPE, stderr=stderr) as process:
         try:
             assert process.stdout.readline().startswith(b"listening on ")
-            assert ask(SAVED).world
             yield process
         finally:
             process.kill()
-            process.wait()
+
+
+@contextlib.contextmanager
+def fresh_server(*plays, stderr=None):
+    """Yields the process of a server that has just these plays."""
+    with server_folder() as folder, running_server(folder, stderr) as process:
+        enter(*plays)
+        yield process

@@ -13,29 +13,14 @@ import time
 from pathlib import Path
 
 sys.dont_write_bytecode = True
-sys.path.insert(0, str(Path(__file__).resolve().parent.parent / "demo"))
-import cabinet
+from harness import (ADDRESS, KEYS, ask, cabinet, read_reply, running_server, server_command,
+                     server_folder, signed)
 
 PLAYS = int(os.environ.get("PLAYS", 30_000))
-ADDRESS = ("127.0.0.1", int(os.environ["PORT"]))
-COMMAND = [os.environ["PROGRAM"], "--listen", "%s:%d" % ADDRESS, "--venues", "venues.txt"]
-KEYS = {venue: os.urandom(32) for venue in range(1, 501)}
 MILESTONES = [1, 3] + [step * 10**power for power in range(8) for step in (10, 25, 50)]
 IN_FLIGHT = 64
 
 rng = random.Random(1)
-
-
-def with_server(action):
-    began = time.monotonic()
-    server = subprocess.Popen(COMMAND, stdout=subprocess.PIPE)
-    try:
-        assert server.stdout.readline().startswith(b"listening on ")
-        print(f"started in {time.monotonic() - began:.1f} s")
-        action(server)
-    finally:
-        server.kill()
-        server.wait()
 
 
 def send_all(requests, version=1):
@@ -48,7 +33,7 @@ def send_all(requests, version=1):
             while unsent and len(waiting) < IN_FLIGHT:
                 request = unsent.pop()
                 waiting[request[:3]] = request
-                server.sendto(cabinet.encode(KEYS[request.venue], request, version), ADDRESS)
+                server.sendto(signed(request, version), ADDRESS)
             try:
                 datagram = server.recv(2048)
             except TimeoutError:
@@ -56,7 +41,7 @@ def send_all(requests, version=1):
                 waiting.clear()
                 continue
             assert len(datagram) < 480
-            reply = cabinet.decode(KEYS[int.from_bytes(datagram[5:9], "big")], datagram)
+            reply = read_reply(datagram)
             if reply.status != "try later" and reply.id in waiting:
                 last_answer = time.monotonic()
                 yield waiting.pop(reply.id), reply
@@ -80,7 +65,7 @@ def random_play(number):
     return cabinet.Play(venue, 1, number, played_at, 1, 0, 0, score, initials)
 
 
-def enter_plays(_server):
+def enter_plays():
     began = time.monotonic()
     for _, reply in send_all(plays):
         assert reply.status in ("entered", "already entered"), reply
@@ -135,19 +120,7 @@ def check_table(board, of_players):
         assert reply.rows == rows[skipped:skipped + page_length(query)], query
 
 
-def check_demo_table(board):
-    command = [sys.executable, cabinet.__file__, "--port", str(ADDRESS[1]), "--key", KEYS[1].hex(),
-               "--table", "plays", "--world", "--season", "2023", "4"]
-    last = len(board)
-    for skipped, rows in [(0, 0), (0, 5), (0, 13), (0, 20), (last - 15, 20), (last, 20)]:
-        options = ["--position", str(skipped + 1), "--rows", str(rows)]
-        lines = subprocess.check_output(command + options, text=True, timeout=60).splitlines()
-        expected = [[play.initials.decode(), f"{play.score:,}"]
-                    for play in board[skipped:skipped + (rows or 10)]]
-        assert [line.split()[1:3] for line in lines[2:]] == expected, lines
-
-
-def check_boards(server):
+def check_boards():
     send_junk()
     board, bests = sorted(plays, key=lambda play: (-play.score, play.played_at, play[:3])), {}
     for play in board:
@@ -156,18 +129,23 @@ def check_boards(server):
     check_standings(list(bests.values()), bests)
     check_table(board, of_players=False)
     check_table(list(bests.values()), of_players=True)
-    check_demo_table(board)
 
-    assert cabinet.send(ADDRESS, KEYS[plays[0].venue], plays[0]).status == "already entered"
-    server.terminate()
-    assert server.wait(30) == 0
+    assert ask(plays[0]).status == "already entered"
 
 
-Path("venues.txt").write_text("# A comment\n1 not-a-key\n")
-refused = subprocess.run(COMMAND, capture_output=True, text=True, timeout=30)
+with server_folder() as folder:
+    Path(folder, "venues.txt").write_text("# A comment\n1 not-a-key\n")
+    refused = subprocess.run(server_command(), cwd=folder, capture_output=True, text=True,
+                             timeout=30)
 assert refused.returncode == 2 and "line 2" in refused.stderr and "not-a-key" not in refused.stderr
 
-Path("venues.txt").write_text("".join(f"{venue} {key.hex()}\n" for venue, key in KEYS.items()))
 plays = [random_play(number) for number in range(PLAYS)]
-with_server(enter_plays)  # This ends with a kill.
-with_server(check_boards)
+with server_folder() as folder:
+    with running_server(folder):
+        enter_plays()
+    killed_at = time.monotonic()
+    with running_server(folder) as process:
+        print(f"restarted in {time.monotonic() - killed_at:.1f} s")
+        check_boards()
+        process.terminate()
+        assert process.wait(30) == 0

@@ -27,7 +27,7 @@ def check_venue_1_until(end):
 def check_stall(call, seconds):
     if not shutil.which("strace"):
         skip("strace isn't installed")
-    with fresh_server() as process, connect() as waiting:
+    with fresh_server(SAVED) as process, connect() as waiting:
         command = ["strace", "-f", "-o", os.devnull, "-p", str(process.pid), "-e", f"trace={call}",
                    "-e", f"inject={call}:delay_enter={seconds}s:when=1"]
         tracer = subprocess.Popen(command, stderr=subprocess.PIPE)
