@@ -28,11 +28,11 @@ fn RequestId.bytes(self) -> List<u8> {
   concat([@venue.be_bytes(), @cabinet.be_bytes(), @number.be_bytes()])
 }
 
-// Checks that a reply is of this kind, is for this request and is signed by its venue. Returns the
-// server's time, the status and the fields that follow.
-fn open_reply(bytes: [u8], kind: [u8], id: RequestId) -> (u64, Status, cursor.Cursor) {
+// Checks that a reply is of this kind, is for this request and is signed with the key of venue
+// `signer`. Returns the server's time, the status and the fields that follow.
+fn open_reply(bytes: [u8], kind: [u8], id: RequestId, signer: u32) -> (u64, Status, cursor.Cursor) {
   message = bytes[..bytes.size - 32]
-  expect bytes == signed_by(id.venue, message)
+  expect bytes == signed_by(signer, message)
 
   var fields = cursor.new(message)
   expect fields.bytes(5) == kind and fields.bytes(16) == id.bytes()
@@ -111,8 +111,8 @@ pub fn Game.message(self) -> List<u8> {
   out
 }
 
-fn Game.read_reply(self, bytes: [u8]) -> Reply {
-  var (server_time, status, fields) = open_reply(bytes, concat(["RANK", [@version]]), @id())
+pub fn Game.read_reply(self, bytes: [u8], signer: u32) -> Reply {
+  var (server_time, status, fields) = open_reply(bytes, concat(["RANK", [@version]]), @id(), signer)
   standings = if status is :entered | :resent { some(@read_standings(edit fields)) } else { none }
   expect fields.is_at_end()
   Reply { server_time, status, standings }
@@ -151,7 +151,7 @@ fn read_rivals(edit fields: cursor.Cursor) -> List<Rival> {
 pub fn try_send(game: Game, sender: Str = "cabinet", timeout: Duration = 30s) -> Reply? {
   bytes = send_bytes(game.datagram(), sender, timeout)
   if bytes.is_empty() { return none }
-  game.read_reply(bytes) catch _ { panic("the reply is cut short") }
+  game.read_reply(bytes, signer: game.venue) catch _ { panic("the reply is cut short") }
 }
 
 pub fn send(game: Game, sender: Str = "cabinet") -> Reply {
@@ -260,7 +260,7 @@ pub fn Listing.message(self) -> List<u8> {
 }
 
 fn Listing.read_reply(self, bytes: [u8]) -> TableReply {
-  var (server_time, status, fields) = open_reply(bytes, "ROWS\x01", @id())
+  var (server_time, status, fields) = open_reply(bytes, "ROWS\x01", @id(), signer: @venue)
   page = if status is :listed { some(read_page(edit fields)) } else { none }
   expect fields.is_at_end()
   TableReply { server_time, status, page }

@@ -17,13 +17,19 @@ def listen():
     return server
 
 
+def run_demo(arguments):
+    return subprocess.run(COMMAND + arguments, capture_output=True, text=True, timeout=60)
+
+
 def lines_shown(arguments):
-    return subprocess.check_output(COMMAND + arguments.split(), text=True, timeout=60).splitlines()
+    run = run_demo(arguments.split())
+    assert run.returncode == 0, run
+    return run.stdout.splitlines()
 
 
 def check_refused(culprit, arguments):
     with listen() as server:
-        run = subprocess.run(COMMAND + arguments, capture_output=True, text=True, timeout=60)
+        run = run_demo(arguments)
         assert not select.select([server], [], [], 0)[0], f"{arguments} sent a datagram"
     assert run.returncode != 0 and "Traceback" not in run.stderr, (arguments, run.stderr)
     assert culprit in run.stderr.splitlines()[-1], (arguments, run.stderr)
@@ -86,6 +92,23 @@ def check_initials():
         check_refused("initials", [initials, "5"])
 
 
+def check_failures():
+    with fresh_server():
+        for arguments, message in [("ANN 1000000000000000000", "invalid"),
+                                   (f"ANN 5 --key {KEYS[2].hex()}", "no answer")]:
+            run = run_demo(arguments.split())
+            assert (run.returncode, run.stdout, run.stderr) == (1, "", f"{message}\n"), run
+
+
+def check_personal_best():
+    with fresh_server():
+        assert "Personal best: 900, set by this game" in lines_shown("--player ANN 900")
+        shown = lines_shown("--player ANN 100")
+        assert "Personal best: 900" in shown and "Here: rank 1 of 1" in shown, shown
+        own_rows = [line.split()[:3] for line in shown if line.endswith("<- you")]
+        assert own_rows == [["1", "ANN", "900"]] * 2, shown
+
+
 def check_tables():
     # These are in the board's order. They tie in pairs, with scores from 18 digits down to 0.
     size = 1_200
@@ -103,4 +126,6 @@ def check_tables():
 check_numbers()
 check_initials()
 check_examples()
+check_failures()
+check_personal_best()
 check_tables()

@@ -58,8 +58,8 @@ def statuses(server, seconds):
             yield read_reply(datagram).status
 
 
-def server_command():
-    return [PROGRAM, "--listen", "%s:%d" % ADDRESS, "--venues", "venues.txt"]
+def server_command(port=ADDRESS[1], venues="venues.txt"):
+    return [PROGRAM, "--listen", f"{ADDRESS[0]}:{port}", "--venues", venues]
 
 
 @contextlib.contextmanager

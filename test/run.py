@@ -1,5 +1,5 @@
 #!/usr/bin/env python3
-"""Runs the built server on real sockets: bad settings, many cabinets at once, junk and a kill.
+"""Runs the built server on real sockets: many cabinets at once, junk and a kill.
 
 PLAYS sets how many plays go on one worldwide board.
 """
@@ -7,14 +7,11 @@ import bisect
 import os
 import random
 import socket
-import subprocess
 import sys
 import time
-from pathlib import Path
 
 sys.dont_write_bytecode = True
-from harness import (ADDRESS, KEYS, ask, cabinet, read_reply, running_server, server_command,
-                     server_folder, signed)
+from harness import ADDRESS, KEYS, ask, cabinet, read_reply, running_server, server_folder, signed
 
 PLAYS = int(os.environ.get("PLAYS", 30_000))
 MILESTONES = [1, 3] + [step * 10**power for power in range(8) for step in (10, 25, 50)]
@@ -132,12 +129,6 @@ def check_boards():
 
     assert ask(plays[0]).status == "already entered"
 
-
-with server_folder() as folder:
-    Path(folder, "venues.txt").write_text("# A comment\n1 not-a-key\n")
-    refused = subprocess.run(server_command(), cwd=folder, capture_output=True, text=True,
-                             timeout=30)
-assert refused.returncode == 2 and "line 2" in refused.stderr and "not-a-key" not in refused.stderr
 
 plays = [random_play(number) for number in range(PLAYS)]
 with server_folder() as folder:

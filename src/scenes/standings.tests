@@ -1,6 +1,6 @@
 // A play's ranks, rivals and milestones.
 import server/scenarios
-import ../cabinet { Game, describe, send }
+import ../cabinet { Game, describe, send, standings_for }
 import ../main { with_server }
 
 with scenarios
@@ -46,6 +46,26 @@ test "a reply has the next milestone on each board, unless the play leads it" {
     standings = send(Game { number: 1, score: 150 }).standings else panic("it was refused")
     expect standings.local.rank == 1 and standings.local.milestone == (0, 0)
     expect standings.world.rank == 12 and standings.world.milestone == (10, 150)
+  })
+}
+
+test "the highest score allowed can be tied, but not passed" {
+  with_server(() => {
+    highest: u64 = 999_999_999_999_999_999
+    expect send(Game { number: 1, initials: "AAA", score: highest }).status == :entered
+
+    zero = standings_for(Game { number: 2, initials: "BBB", score: 0 }, :entered)
+    expect zero.local == zero.world and zero.world.rank == 2 and zero.world.board_size == 2
+    expect zero.world.milestone == (1, highest)
+    expect describe(zero.world.ahead) == "#1 AAA {highest} +1000000000000000000"
+
+    too_high = Game { number: 3, initials: "BBB", score: highest + 1 }
+    expect send(too_high).status == :invalid
+
+    tie = standings_for(Game { ..too_high, score: highest }, :entered)
+    expect tie.local == tie.world and tie.world.rank == 1 and tie.world.board_size == 3
+    expect tie.world.milestone == (0, 0)
+    expect describe(tie.world.behind) == "#1 AAA {highest} +1, #3 BBB 0 +0"
   })
 }
 

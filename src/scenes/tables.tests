@@ -164,3 +164,15 @@ test "paging shows each row once, even if the rows wanted change from page to pa
     }
   })
 }
+
+test "a board that changes between pages may repeat a row, and leave out the new one" {
+  with_server(() => {
+    for game in [game_by(1, "AAA", 300), game_by(2, "BBB", 200), game_by(3, "CCC", 100)] {
+      expect send(game).status == :entered
+    }
+
+    expect table_of(world_plays(1, rows: 2)) == "2027-Q1, 3: #1 AAA 300 @1, #2 BBB 200 @1"
+    expect send(game_by(4, "DDD", 400)).status == :entered
+    expect table_of(world_plays(3, rows: 2)) == "2027-Q1, 4: #3 BBB 200 @1, #4 CCC 100 @1"
+  })
+}

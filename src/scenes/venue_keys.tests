@@ -1,10 +1,48 @@
 // The venues file, and the keys in it.
 import codec
 import server/scenarios { checkpoint, send_sigterm, set_disk_fault, start, write_file }
-import ../cabinet { Game, key_of, scene_start, send, send_bytes, signed_by, venues_file }
+import ../cabinet {
+  Game, Listing, describe, key_of, scene_start, send, send_bytes, signed_by, table_of, try_send,
+  venues_file,
+}
 import ../main { with_server }
 
 with scenarios
+
+fn restart_with_venues_file(text: Str) {
+  send_sigterm()
+  write_file("venues.txt", text)
+  start([])
+}
+
+test "a venue that's taken out of the file gets no reply, but its scores stay" {
+  with_server(() => {
+    bob = Game { number: 1, initials: "BOB", score: 900, venue: 2 }
+    expect send(bob).status == :entered
+
+    restart_with_venues_file(venues_file([1]))
+    expect try_send(bob) is none
+
+    reply = send(Game { number: 1, score: 500 })
+    expect reply.ranks() == "2027-Q1, 1 of 1 here, 2 of 2 worldwide"
+    expect reply.standings.map(it => describe(it.world.ahead)) == "#1 BOB 900 +401"
+    expect table_of(Listing { players: 0 }) == "2027-Q1, 2: #1 BOB 900 @2, #2 ANN 500 @1"
+  })
+}
+
+test "once a venue's key is replaced, only the new one gets the standing of its saved play" {
+  with_server(() => {
+    game = Game { number: 1, score: 500 }
+    expect send(game).status == :entered
+
+    // Venue 1's new key is the one that a venue 3 would have.
+    restart_with_venues_file("1 {codec.hex(key_of(3))}\n{venues_file([2])}")
+    expect try_send(game) is none
+
+    reply = game.read_reply(send_bytes(signed_by(3, game.message())), signer: 3)
+    expect reply.status == :resent and reply.ranks() == "2027-Q1, 1 of 1 here, 1 of 1 worldwide"
+  })
+}
 
 test "the server doesn't start if two venues have one key, in whatever case" {
   with_server(() => {
