@@ -8,8 +8,10 @@ import server/saved_state { Database }
 import ./play { Play, PlayId }
 import ./state { State, Verdict, database }
 
-// A shutdown doesn't cancel saving, so it has a limit.
-const save_time_limit = 5s
+// How long a play may wait for the store to take its change, as it must while the log is being
+// rewritten. A change that's been taken waits for its sync, however long that is. A shutdown cuts
+// neither wait short.
+const max_wait_for_store = 5s
 
 pub data Entry { id: PlayId, play: Play }
 pub type Outcome = judged(Verdict) | failed(error.Error)
@@ -37,7 +39,8 @@ pub fn submit(id: PlayId, play: Play) -> Outcome {
   claim (last mailbox.call<Entry, Outcome> returned outcome and identical(outcome, result))
     or (mailbox.call failed _ and result is :failed(_))
 
-  // If this gave up on a stalled disk, its play would leave the backlog while it was still waiting.
+  // This has no time limit of its own. If it gave up on a stalled sync, its play would leave the
+  // backlog while it was still waiting.
   tasks.uncanceled(forever, () => mailbox.call(Entries, Entry { id, play })) catch e { :failed(e) }
 }
 
@@ -81,7 +84,7 @@ fn save(take entry: Entry) -> Outcome {
 
 // This judges the play again, since another with its number may have got here first.
 fn enter(entry: Entry) -> Verdict {
-  tasks.uncanceled(save_time_limit, () => {
+  tasks.uncanceled(max_wait_for_store, () => {
     database.change(rules.no_caller(), (state, tx) => state.enter(entry.id, entry.play, tx.now))
   })
 }

@@ -105,7 +105,7 @@ test "once writes work again a play is entered, though its venue's allowance is 
 
 // ## Syncs that are slow
 
-test "a play is answered even if saving it runs past the time limit" {
+test "a play that the store has taken is answered, even if its sync takes over 5 seconds" {
   with_server(() => {
     set_disk_fault(:slow(8s))
     (saving, queued) = tasks.all(
@@ -119,6 +119,21 @@ test "a play is answered even if saving it runs past the time limit" {
 
     set_disk_fault(:ok)
     expect send(Game { number: 2 }).ranks() == "2027-Q1, 1 of 2 here, 1 of 2 worldwide"
+  })
+}
+
+// A minute after it starts, the store rewrites its log, and takes no change until that's done.
+test "a play that the store hasn't taken in 5 seconds is told to try later" {
+  with_saved_game(() => {
+    set_disk_fault(:slow(30s))
+    wait(65s)
+    (game, sent_at) = (Game { number: 2 }, Clock.monotonic())
+    expect send(game).status == :try_later
+    expect 5s <= Clock.monotonic() - sent_at < 5.5s
+
+    set_disk_fault(:ok)
+    wait(30s)
+    expect send(game).status == :entered
   })
 }
 
