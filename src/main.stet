@@ -20,12 +20,16 @@ import ./upgrade
 import ./venues { Venues }
 
 // Nothing is saved or answered except by these functions, whose claims say what and when.
-claim never uses saved_state.Database.change except [saver.save, upgrade.find_missing_bests]
+claim never uses saved_state.Database.change except [
+  saver.write_and_publish,
+  upgrade.find_missing_bests,
+]
+
 claim never uses upgrade.find_missing_bests except [upgrade_data]
-claim never uses Saved.publish except [saver.save]
-claim never uses saver.save except [saver.run]
-claim never uses Entries except [saver.run, saver.submit, Entries.close]
-claim never uses saver.submit except [server.save_if_new]
+claim never uses Saved.publish except [saver.write_and_publish]
+claim never uses saver.write_and_publish except [saver.run]
+claim never uses Entries except [saver.run, saver.hand_over, Entries.close]
+claim never uses saver.hand_over except [server.save_if_new]
 claim never uses Backlog except [server.save_if_new]
 claim never uses server.save_if_new except [server.answer_play]
 claim never uses server.answer_play except [server.handle]

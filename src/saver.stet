@@ -33,8 +33,9 @@ fn Snapshot.state(self) -> Frozen<State> { @latest }
 
 fn Snapshot.publish(edit self, take state: Frozen<State>) { @latest = state }
 
-// Returns what `save` made of the play. If it failed, the play may still have been saved.
-pub fn submit(id: PlayId, play: Play) -> Outcome {
+// Sends the play to the saver's core, and waits for the outcome. If that's a failure, the play may
+// still have been saved.
+pub fn hand_over(id: PlayId, play: Play) -> Outcome {
   claim before mailbox.call<Entry, Outcome>(_, entry, _) { entry == Entry { id, play } }
   claim (last mailbox.call<Entry, Outcome> returned outcome and identical(outcome, result))
     or (mailbox.call failed _ and result is :failed(_))
@@ -44,14 +45,14 @@ pub fn submit(id: PlayId, play: Play) -> Outcome {
   tasks.uncanceled(forever, () => mailbox.call(Entries, Entry { id, play })) catch e { :failed(e) }
 }
 
-// Runs until `Entries` is closed.
+// Runs on the saver's core until `Entries` is closed.
 pub fn run() {
   claim never uses Log except [Database.change]
 
-  mailbox.serve_each(Entries, save)
+  mailbox.serve_each(Entries, write_and_publish)
 }
 
-fn save(take entry: Entry) -> Outcome {
+fn write_and_publish(take entry: Entry) -> Outcome {
   // Nothing is entered but this play.
   claim before State.enter(_, id, play, _) { id == entry.id and play == entry.play }
 
@@ -77,13 +78,13 @@ fn save(take entry: Entry) -> Outcome {
 
   claim before Database<State>.state(_) { Database.change returned _ or Database.change failed _ }
 
-  outcome = Outcome.judged(enter(entry)) catch e { :failed(e) }
+  outcome = Outcome.judged(write_to_store(entry)) catch e { :failed(e) }
   Saved.publish(database.state())
   outcome
 }
 
 // This judges the play again, since another with its number may have got here first.
-fn enter(entry: Entry) -> Verdict {
+fn write_to_store(entry: Entry) -> Verdict {
   tasks.uncanceled(max_wait_for_store, () => {
     database.change(rules.no_caller(), (state, tx) => state.enter(entry.id, entry.play, tx.now))
   })

@@ -251,18 +251,18 @@ fn answer_play(id: PlayId, play: Play, ranking: Ranking) -> Answer? {
 // Returns none if the play may not have been saved.
 fn save_if_new(id: PlayId, play: Play) -> Verdict? {
   // Nothing is submitted but this play, and only if it has a place in the backlog.
-  claim before saver.submit(submitted_id, submitted) {
+  claim before saver.hand_over(submitted_id, submitted) {
     submitted_id == id and submitted == play and Backlog.join(id, play, _) returned some(_)
   }
 
   // A play is only called new once the saver has entered it.
-  claim if result == :new { saver.submit returned :judged(:new) }
+  claim if result == :new { saver.hand_over returned :judged(:new) }
 
   // If a play with this number is saved already, that decides the verdict, and nothing is written.
   claim any Saved.state returned saved {
     if saved.plays.row(id) is not none {
       result == (if saved.has_copy_of(id, play) { Verdict.resent } else { :number_taken })
-        and saver.submit never called
+        and saver.hand_over never called
         and rate.try_charge never called
     }
   }
@@ -270,7 +270,7 @@ fn save_if_new(id: PlayId, play: Play) -> Verdict? {
   // Any verdict is one that was reached on this play, and there's only none for these three
   // reasons.
   claim if result is some(verdict) {
-    (last saver.submit returned :judged(reached) and reached == verdict)
+    (last saver.hand_over returned :judged(reached) and reached == verdict)
       or any State.judge(_, judged_id, judged, _) returned found {
         judged_id == id and judged == play and found == verdict
       }
@@ -279,10 +279,10 @@ fn save_if_new(id: PlayId, play: Play) -> Verdict? {
   claim (result is none)
     == (Backlog.join returned none
       or rate.try_charge returned none
-      or saver.submit returned :failed(_))
+      or saver.hand_over returned :failed(_))
 
   // Every failed save pauses the backlog, and nothing else does.
-  claim (Backlog.note_failure called) == (saver.submit returned :failed(_))
+  claim (Backlog.note_failure called) == (saver.hand_over returned :failed(_))
 
   // A venue's limit is charged once for each play of its own that's entered, and for nothing else.
   // A charge that isn't committed has to be refunded, since its receipt can't be dropped.
@@ -310,7 +310,7 @@ fn save_if_new(id: PlayId, play: Play) -> Verdict? {
 }
 
 fn save(id: PlayId, play: Play) -> Verdict? {
-  match saver.submit(id, play) {
+  match saver.hand_over(id, play) {
     :judged(verdict) => verdict
     :failed(failure) => {
       Backlog.note_failure(Clock.monotonic())
