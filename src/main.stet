@@ -12,6 +12,7 @@ import server/config
 import server/mailbox
 import server/rate
 import server/saved_state
+import ./admission
 import ./backlog { Backlog }
 import ./saver { Entries, Saved }
 import ./server
@@ -29,14 +30,14 @@ claim never uses upgrade.find_missing_bests except [upgrade_data]
 claim never uses Saved.publish except [saver.write_and_publish]
 claim never uses saver.write_and_publish except [saver.run]
 claim never uses Entries except [saver.run, saver.hand_over, Entries.close]
-claim never uses saver.hand_over except [server.save_if_new]
-claim never uses Backlog except [server.save_if_new]
-claim never uses server.save_if_new except [server.answer_play]
+claim never uses saver.hand_over except [admission.admit]
+claim never uses Backlog except [admission.admit]
+claim never uses admission.admit except [server.answer_play]
 claim never uses server.answer_play except [server.handle]
 claim never uses Udp.reply except [server.handle]
 
 // Nothing else spends from a venue's allowance for replies.
-claim never uses rate.Rates except [server.pay_for_reply, server.save_if_new]
+claim never uses rate.Rates except [server.pay_for_reply, admission.admit]
 claim never uses server.pay_for_reply except [server.handle]
 
 data Options is cli.Cli {

@@ -1,16 +1,16 @@
 // Receives datagrams, and answers each in a task of its own.
-import error
 import net
 import tasks
 import server/rate
 import server/saved_state
-import ./backlog { Backlog }
+import ./admission { admit }
+import ./backlog
 import ./board { Ranking }
 import ./page { Query, page_for }
 import ./play { Play, PlayId, Venue, unix_time }
 import ./saver { Saved }
 import ./standing { standings_among }
-import ./state { State, Verdict }
+import ./state { Verdict }
 import ./venues { Key, Venues }
 import ./wire { Answer }
 
@@ -20,10 +20,6 @@ const max_requests_at_once = backlog.max_waiting + 256
 
 // A shutdown doesn't cancel a reply, so it has a limit.
 const reply_time_limit = 1s
-
-// Plays are kept for good, so this stops one broken or hacked cabinet from quickly filling the
-// server. The burst is for a venue that's catching up after an outage.
-const new_plays_per_venue = rate.Rate { name: "new plays", n: 10, per: 1s, burst: 10_000 }
 
 // A captured request can be replayed without the key, so each venue has this allowance for replies
 // with any status but 0. Every venue is tracked, or those past `max_keys` would share their counts.
@@ -35,15 +31,12 @@ const reply_allowance = rate.Rate {
   max_keys: u32.max_value(),
 }
 
-// While the disk or memory is full, every cabinet keeps sending its play again.
-const failure_reports = rate.Rate { name: "failure reports", n: 1, per: 1m }
-
 data Datagram { sender: net.Peer, bytes: List<u8> }
 
 // Runs until it's canceled or the socket fails.
 pub fn serve(socket: net.Socket, venues: Venues) {
   // Apart from the library's own lines, this is the only way from a datagram to the log.
-  claim never uses Log except [report_failure, rate.spend, rate.try_charge, rate.refund]
+  claim never uses Log except [admit, rate.spend]
 
   // Whatever touches the disk, or the lock of a store that does, can block this whole core.
   claim never uses files
@@ -100,7 +93,7 @@ fn handle(socket: net.Socket, venues: Venues, datagram: Datagram) {
   }
 
   // Asking for a page saves nothing, and spends nothing of the venue's limit on new plays.
-  claim if wire.asks_for_page(datagram.bytes) { save_if_new never called }
+  claim if wire.asks_for_page(datagram.bytes) { admit never called }
 
   claim before wire.encode_reply(answered, _, answer) {
     wire.has_id(datagram.bytes, answered.id)
@@ -136,7 +129,7 @@ fn handle(socket: net.Socket, venues: Venues, datagram: Datagram) {
   // The allowance isn't asked about a valid play until it has had its chance to be entered, and
   // not at all if it was.
   claim before pay_for_reply(_) {
-    (last save_if_new returned verdict and verdict != :new)
+    (last admit returned verdict and verdict != :new)
       or wire.asks_for_page(datagram.bytes)
       or wire.is_out_of_range(datagram.bytes)
   }
@@ -215,8 +208,8 @@ spec fn reports(answer: Answer, verdict: Verdict?) -> Bool {
 // Returns none if the play gets no reply.
 fn answer_play(id: PlayId, play: Play, ranking: Ranking) -> Answer? {
   // The status is the verdict on this play.
-  claim save_if_new.calls.size == 1
-  claim any save_if_new(saved_id, saved) returned verdict {
+  claim admit.calls.size == 1
+  claim any admit(saved_id, saved) returned verdict {
     saved_id == id and saved == play and if result is some(answer) { reports(answer, verdict) }
   }
 
@@ -233,11 +226,9 @@ fn answer_play(id: PlayId, play: Play, ranking: Ranking) -> Answer? {
   }
 
   // A copy of a play pays before its standings are worked out, since they take most of the time.
-  claim before standings_among(_, _, _) {
-    save_if_new returned :new or has_paid_for_reply(id.venue)
-  }
+  claim before standings_among(_, _, _) { admit returned :new or has_paid_for_reply(id.venue) }
 
-  verdict = save_if_new(id, play)
+  verdict = admit(id, play)
   if verdict != :new and not pay_for_reply(id.venue) { return none }
   match verdict {
     :new => :entered(standings_among(Saved.state(), ranking, id))
@@ -246,84 +237,4 @@ fn answer_play(id: PlayId, play: Play, ranking: Ranking) -> Answer? {
     :wrong_clock => :refused(:wrong_clock)
     none => :refused(:try_later)
   }
-}
-
-// Returns none if the play may not have been saved.
-fn save_if_new(id: PlayId, play: Play) -> Verdict? {
-  // Nothing is submitted but this play, and only if it has a place in the backlog.
-  claim before saver.hand_over(submitted_id, submitted) {
-    submitted_id == id and submitted == play and Backlog.join(id, play, _) returned some(_)
-  }
-
-  // A play is only called new once the saver has entered it.
-  claim if result == :new { saver.hand_over returned :judged(:new) }
-
-  // If a play with this number is saved already, that decides the verdict, and nothing is written.
-  claim any Saved.state returned saved {
-    if saved.plays.row(id) is not none {
-      result == (if saved.has_copy_of(id, play) { Verdict.resent } else { :number_taken })
-        and saver.hand_over never called
-        and rate.try_charge never called
-    }
-  }
-
-  // Any verdict is one that was reached on this play, and there's only none for these three
-  // reasons.
-  claim if result is some(verdict) {
-    (last saver.hand_over returned :judged(reached) and reached == verdict)
-      or any State.judge(_, judged_id, judged, _) returned found {
-        judged_id == id and judged == play and found == verdict
-      }
-  }
-
-  claim (result is none)
-    == (Backlog.join returned none
-      or rate.try_charge returned none
-      or saver.hand_over returned :failed(_))
-
-  // Every failed save pauses the backlog, and nothing else does.
-  claim (Backlog.note_failure called) == (saver.hand_over returned :failed(_))
-
-  // A venue's limit is charged once for each play of its own that's entered, and for nothing else.
-  // A charge that isn't committed has to be refunded, since its receipt can't be dropped.
-  claim rate.commit.calls.size == if result == :new { 1 } else { 0 }
-  claim before rate.try_charge(limit, key, n) {
-    identical(limit, new_plays_per_venue) and key == "{id.venue}" and n == 1
-  }
-
-  claim before rate.refund(limit, _) { identical(limit, new_plays_per_venue) }
-  claim never uses rate.spend except [report_failure]
-
-  // Only a new play needs the disk, so a resent one is answered even when that's full.
-  verdict = Saved.state().judge(id, play, Clock.now())
-  if verdict is not :new { return verdict }
-  _slot = Backlog.join(id, play, Clock.monotonic()) else return none
-  receipt = rate.try_charge(new_plays_per_venue, "{id.venue}", 1) else return none
-  outcome = save(id, play)
-  if outcome == :new {
-    rate.commit(take receipt)
-  } else {
-    rate.refund(new_plays_per_venue, take receipt)
-  }
-
-  outcome
-}
-
-fn save(id: PlayId, play: Play) -> Verdict? {
-  match saver.hand_over(id, play) {
-    :judged(verdict) => verdict
-    :failed(failure) => {
-      Backlog.note_failure(Clock.monotonic())
-      report_failure(failure)
-      none
-    }
-  }
-}
-
-fn report_failure(failure: error.Error) {
-  // All senders share one allowance for this line, however many datagrams they send.
-  claim before Log.line(_) { rate.spend(failure_reports, "", 1) returned true } except [rate.spend]
-  claim before rate.spend(limit, _, _) { identical(limit, failure_reports) }
-
-  if rate.spend(failure_reports, "", 1) { Log.line("can't save a play: {failure}") }
 }

@@ -1,0 +1,97 @@
+// Decides which plays may be tried, hands those to the saver, and reports the saves that fail.
+import error
+import server/rate
+import ./backlog { Backlog }
+import ./play { Play, PlayId }
+import ./saver { Saved }
+import ./state { State, Verdict }
+
+// Plays are kept for good, so this stops one broken or hacked cabinet from quickly filling the
+// server. The burst is for a venue that's catching up after an outage.
+const new_plays_per_venue = rate.Rate { name: "new plays", n: 10, per: 1s, burst: 10_000 }
+
+// While the disk or memory is full, every cabinet keeps sending its play again.
+const failure_reports = rate.Rate { name: "failure reports", n: 1, per: 1m }
+
+// Returns none if the play may not have been saved.
+pub fn admit(id: PlayId, play: Play) -> Verdict? {
+  // Nothing is submitted but this play, and only if it has a place in the backlog.
+  claim before saver.hand_over(submitted_id, submitted) {
+    submitted_id == id and submitted == play and Backlog.join(id, play, _) returned some(_)
+  }
+
+  // A play is only called new once the saver has entered it.
+  claim if result == :new { saver.hand_over returned :judged(:new) }
+
+  // If a play with this number is saved already, that decides the verdict, and nothing is written.
+  claim any Saved.state returned saved {
+    if saved.plays.row(id) is not none {
+      result == (if saved.has_copy_of(id, play) { Verdict.resent } else { :number_taken })
+        and saver.hand_over never called
+        and rate.try_charge never called
+    }
+  }
+
+  // Any verdict is one that was reached on this play, and there's only none for these three
+  // reasons.
+  claim if result is some(verdict) {
+    (last saver.hand_over returned :judged(reached) and reached == verdict)
+      or any State.judge(_, judged_id, judged, _) returned found {
+        judged_id == id and judged == play and found == verdict
+      }
+  }
+
+  claim (result is none)
+    == (Backlog.join returned none
+      or rate.try_charge returned none
+      or saver.hand_over returned :failed(_))
+
+  // Every failed save pauses the backlog, and nothing else does.
+  claim (Backlog.note_failure called) == (saver.hand_over returned :failed(_))
+
+  // A venue's limit is charged once for each play of its own that's entered, and for nothing else.
+  // A charge that isn't committed has to be refunded, since its receipt can't be dropped.
+  claim rate.commit.calls.size == if result == :new { 1 } else { 0 }
+  claim before rate.try_charge(limit, key, n) {
+    identical(limit, new_plays_per_venue) and key == "{id.venue}" and n == 1
+  }
+
+  claim before rate.refund(limit, _) { identical(limit, new_plays_per_venue) }
+  claim never uses rate.spend except [report_failure]
+
+  // Apart from the library's own lines, this is the only way from a play to the log.
+  claim never uses Log except [report_failure, rate.try_charge, rate.refund]
+
+  // Only a new play needs the disk, so a resent one is answered even when that's full.
+  verdict = Saved.state().judge(id, play, Clock.now())
+  if verdict is not :new { return verdict }
+  _slot = Backlog.join(id, play, Clock.monotonic()) else return none
+  receipt = rate.try_charge(new_plays_per_venue, "{id.venue}", 1) else return none
+  outcome = save(id, play)
+  if outcome == :new {
+    rate.commit(take receipt)
+  } else {
+    rate.refund(new_plays_per_venue, take receipt)
+  }
+
+  outcome
+}
+
+fn save(id: PlayId, play: Play) -> Verdict? {
+  match saver.hand_over(id, play) {
+    :judged(verdict) => verdict
+    :failed(failure) => {
+      Backlog.note_failure(Clock.monotonic())
+      report_failure(failure)
+      none
+    }
+  }
+}
+
+fn report_failure(failure: error.Error) {
+  // All senders share one allowance for this line, however many datagrams they send.
+  claim before Log.line(_) { rate.spend(failure_reports, "", 1) returned true } except [rate.spend]
+  claim before rate.spend(limit, _, _) { identical(limit, failure_reports) }
+
+  if rate.spend(failure_reports, "", 1) { Log.line("can't save a play: {failure}") }
+}
