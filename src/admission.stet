@@ -13,35 +13,38 @@ const new_plays_per_venue = rate.Rate { name: "new plays", n: 10, per: 1s, burst
 // While the disk or memory is full, every cabinet keeps sending its play again.
 const failure_reports = rate.Rate { name: "failure reports", n: 1, per: 1m }
 
-// Returns none if the play may not have been saved.
-pub fn admit(id: PlayId, play: Play) -> Verdict? {
-  // Nothing is submitted but this play, and only if it has a place in the backlog.
-  claim before saver.hand_over(submitted_id, submitted) {
-    submitted_id == id and submitted == play and Backlog.join(id, play, _) returned some(_)
+// A play that's told to try later may still have been saved.
+pub type Decision = judged(Verdict) | try_later
+
+// Has the play saved if it's new and may be tried, and waits for that.
+pub fn admit(id: PlayId, play: Play) -> Decision {
+  // Nothing is handed over but this play, and only if it has a place in the backlog.
+  claim before saver.hand_over(handed_id, handed) {
+    handed_id == id and handed == play and Backlog.join(id, play, _) returned some(_)
   }
 
   // A play is only called new once the saver has entered it.
-  claim if result == :new { saver.hand_over returned :judged(:new) }
+  claim if result == :judged(:new) { saver.hand_over returned :judged(:new) }
 
   // If a play with this number is saved already, that decides the verdict, and nothing is written.
   claim any Saved.state returned saved {
     if saved.plays.row(id) is not none {
-      result == (if saved.has_copy_of(id, play) { Verdict.resent } else { :number_taken })
+      result == :judged(if saved.has_copy_of(id, play) { :resent } else { :number_taken })
         and saver.hand_over never called
         and rate.try_charge never called
     }
   }
 
-  // Any verdict is one that was reached on this play, and there's only none for these three
-  // reasons.
-  claim if result is some(verdict) {
+  // Any verdict is one that was reached on this play, and it's only told to try later for these
+  // three reasons.
+  claim if result is :judged(verdict) {
     (last saver.hand_over returned :judged(reached) and reached == verdict)
       or any State.judge(_, judged_id, judged, _) returned found {
         judged_id == id and judged == play and found == verdict
       }
   }
 
-  claim (result is none)
+  claim (result is :try_later)
     == (Backlog.join returned none
       or rate.try_charge returned none
       or saver.hand_over returned :failed(_))
@@ -51,7 +54,7 @@ pub fn admit(id: PlayId, play: Play) -> Verdict? {
 
   // A venue's limit is charged once for each play of its own that's entered, and for nothing else.
   // A charge that isn't committed has to be refunded, since its receipt can't be dropped.
-  claim rate.commit.calls.size == if result == :new { 1 } else { 0 }
+  claim rate.commit.calls.size == if result == :judged(:new) { 1 } else { 0 }
   claim before rate.try_charge(limit, key, n) {
     identical(limit, new_plays_per_venue) and key == "{id.venue}" and n == 1
   }
@@ -64,28 +67,26 @@ pub fn admit(id: PlayId, play: Play) -> Verdict? {
 
   // Only a new play needs the disk, so a resent one is answered even when that's full.
   verdict = Saved.state().judge(id, play, Clock.now())
-  if verdict is not :new { return verdict }
-  _slot = Backlog.join(id, play, Clock.monotonic()) else return none
-  receipt = rate.try_charge(new_plays_per_venue, "{id.venue}", 1) else return none
-  outcome = save(id, play)
-  if outcome == :new {
+  if verdict is not :new { return :judged(verdict) }
+
+  _slot = Backlog.join(id, play, Clock.monotonic()) else return :try_later
+  receipt = rate.try_charge(new_plays_per_venue, "{id.venue}", 1) else return :try_later
+  decision: Decision = match saver.hand_over(id, play) {
+    :judged(final_verdict) => :judged(final_verdict)
+    :failed(failure) => {
+      Backlog.note_failure(Clock.monotonic())
+      report_failure(failure)
+      :try_later
+    }
+  }
+
+  if decision == :judged(:new) {
     rate.commit(take receipt)
   } else {
     rate.refund(new_plays_per_venue, take receipt)
   }
 
-  outcome
-}
-
-fn save(id: PlayId, play: Play) -> Verdict? {
-  match saver.hand_over(id, play) {
-    :judged(verdict) => verdict
-    :failed(failure) => {
-      Backlog.note_failure(Clock.monotonic())
-      report_failure(failure)
-      none
-    }
-  }
+  decision
 }
 
 fn report_failure(failure: error.Error) {

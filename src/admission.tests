@@ -11,20 +11,20 @@ with saver.Entries = mailbox.new(), Saved = saver.Snapshot.new()
 
 fn with_saver(work: fn()) { tasks.cancel_when(work, saver.run) }
 
-fn submit(venue: Venue, number: u64) -> Verdict? {
+fn submit(venue: Venue, number: u64) -> Decision {
   admit(PlayId { venue, cabinet: 1, number }, play_with(100))
 }
 
 test "a venue that sends too many new plays has to wait, and nobody else does" {
   with_saver(() => {
     expect rate.spend(new_plays_per_venue, "1", 9_999)
-    expect submit(1, 1) == :new
-    expect submit(1, 2) is none
-    expect submit(1, 1) == :resent
-    expect submit(2, 1) == :new
+    expect submit(1, 1) == :judged(:new)
+    expect submit(1, 2) == :try_later
+    expect submit(1, 1) == :judged(:resent)
+    expect submit(2, 1) == :judged(:new)
 
     _ = tasks.sleep(1s)
-    expect submit(1, 2) == :new
+    expect submit(1, 2) == :judged(:new)
   })
 }
 
@@ -32,8 +32,8 @@ test "a venue that has used up its burst may add ten plays a second" {
   with_saver(() => {
     expect rate.spend(new_plays_per_venue, "1", 10_000)
     _ = tasks.sleep(1s)
-    for number in u64(1)..=10 { expect submit(1, number) == :new }
-    expect submit(1, 11) is none
+    for number in u64(1)..=10 { expect submit(1, number) == :judged(:new) }
+    expect submit(1, 11) == :try_later
     expect database.state().plays.size() == 10
   })
 }
@@ -41,18 +41,20 @@ test "a venue that has used up its burst may add ten plays a second" {
 test "copies of a play that arrive while it's being saved don't use up its venue's limit" {
   with_saver(() => {
     expect rate.spend(new_plays_per_venue, "1", 9_997)
-    verdicts = tasks.map_index(3, _ => submit(1, 1))
-    expect verdicts.count(it => it == :new) == 1 and verdicts.count(it => it is none) == 2
-    expect submit(1, 2) == :new and submit(1, 3) == :new
-    expect submit(1, 4) is none
+    decisions = tasks.map_index(3, _ => submit(1, 1))
+    expect decisions.count(it => it == :judged(:new)) == 1
+    expect decisions.count(it => it == :try_later) == 2
+    expect submit(1, 2) == :judged(:new) and submit(1, 3) == :judged(:new)
+    expect submit(1, 4) == :try_later
   })
 }
 
 test "768 plays may wait for the disk, and each gives its place back" {
   with_saver(() => {
     for venue in u32(1)..=2 {
-      verdicts = tasks.map_index(770, number => submit(venue, u64(number)))
-      expect verdicts.count(it => it == :new) == 768 and verdicts.count(it => it is none) == 2
+      decisions = tasks.map_index(770, number => submit(venue, u64(number)))
+      expect decisions.count(it => it == :judged(:new)) == 768
+      expect decisions.count(it => it == :try_later) == 2
     }
   })
 }
@@ -62,7 +64,7 @@ test "a play that's resent while the disk is full doesn't use up its venue's lim
     expect rate.spend(new_plays_per_venue, "1", 9_000)
     Disk.free_bytes = 0
     for _ in 0..3 {
-      expect tasks.map_index(100, i => submit(1, u64(i % 50))).all(it => it is none)
+      expect tasks.map_index(100, i => submit(1, u64(i % 50))).all(it => it == :try_later)
       _ = tasks.sleep(500ms)
     }
 

@@ -3,14 +3,13 @@ import net
 import tasks
 import server/rate
 import server/saved_state
-import ./admission { admit }
+import ./admission { Decision, admit }
 import ./backlog
 import ./board { Ranking }
 import ./page { Query, page_for }
 import ./play { Play, PlayId, Venue, unix_time }
 import ./saver { Saved }
 import ./standing { standings_among }
-import ./state { Verdict }
 import ./venues { Key, Venues }
 import ./wire { Answer }
 
@@ -129,7 +128,7 @@ fn handle(socket: net.Socket, venues: Venues, datagram: Datagram) {
   // The allowance isn't asked about a valid play until it has had its chance to be entered, and
   // not at all if it was.
   claim before pay_for_reply(_) {
-    (last admit returned verdict and verdict != :new)
+    (last admit returned decision and decision != :judged(:new))
       or wire.asks_for_page(datagram.bytes)
       or wire.is_out_of_range(datagram.bytes)
   }
@@ -194,23 +193,23 @@ fn answer_query(venue: Venue, query: Query) -> Answer? {
   :listed(page_for(Saved.state(), venue, query, unix_time(Clock.now())))
 }
 
-spec fn reports(answer: Answer, verdict: Verdict?) -> Bool {
+spec fn reports(answer: Answer, decision: Decision) -> Bool {
   match answer {
-    :entered(_) => verdict == :new
-    :resent(_) => verdict == :resent
-    :refused(:number_taken) => verdict == :number_taken
-    :refused(:wrong_clock) => verdict == :wrong_clock
-    :refused(:try_later) => verdict is none
+    :entered(_) => decision == :judged(:new)
+    :resent(_) => decision == :judged(:resent)
+    :refused(:number_taken) => decision == :judged(:number_taken)
+    :refused(:wrong_clock) => decision == :judged(:wrong_clock)
+    :refused(:try_later) => decision == :try_later
     :refused(:invalid) | :listed(_) => false
   }
 }
 
 // Returns none if the play gets no reply.
 fn answer_play(id: PlayId, play: Play, ranking: Ranking) -> Answer? {
-  // The status is the verdict on this play.
+  // The status is the decision on this play.
   claim admit.calls.size == 1
-  claim any admit(saved_id, saved) returned verdict {
-    saved_id == id and saved == play and if result is some(answer) { reports(answer, verdict) }
+  claim any admit(given_id, given) returned decision {
+    given_id == id and given == play and if result is some(answer) { reports(answer, decision) }
   }
 
   // The standings are this play's, on the boards that it asked for, and are read from the saved
@@ -226,15 +225,17 @@ fn answer_play(id: PlayId, play: Play, ranking: Ranking) -> Answer? {
   }
 
   // A copy of a play pays before its standings are worked out, since they take most of the time.
-  claim before standings_among(_, _, _) { admit returned :new or has_paid_for_reply(id.venue) }
+  claim before standings_among(_, _, _) {
+    admit returned :judged(:new) or has_paid_for_reply(id.venue)
+  }
 
-  verdict = admit(id, play)
-  if verdict != :new and not pay_for_reply(id.venue) { return none }
-  match verdict {
-    :new => :entered(standings_among(Saved.state(), ranking, id))
-    :resent => :resent(standings_among(Saved.state(), ranking, id))
-    :number_taken => :refused(:number_taken)
-    :wrong_clock => :refused(:wrong_clock)
-    none => :refused(:try_later)
+  decision = admit(id, play)
+  if decision != :judged(:new) and not pay_for_reply(id.venue) { return none }
+  match decision {
+    :judged(:new) => :entered(standings_among(Saved.state(), ranking, id))
+    :judged(:resent) => :resent(standings_among(Saved.state(), ranking, id))
+    :judged(:number_taken) => :refused(:number_taken)
+    :judged(:wrong_clock) => :refused(:wrong_clock)
+    :try_later => :refused(:try_later)
   }
 }
