@@ -7,36 +7,62 @@ pub type Plays = store.Table<PlayId, Play, store.InMemory, PlayIndexes>
 
 // The store keeps an index as a counted search tree, so it counts a range without visiting it. A
 // board is one such range, with the highest score first, and then the earliest to set it.
-pub data PlayIndexes { places: store.Index<(Board, Int, UnixTime)> }
+pub data PlayIndexes { places: store.Index<Place> }
 
 pub PlayIndexes is store.Indexes<PlayId, Play> {
   fn add_keys(edit self, id: PlayId, play: Play) {
     // A play has one place on each of its two boards, and no other.
     claim every place: Place {
-      @places.has(place)
-        == ((old @places).has(place)
-          or (place.0.has(id, play) and place.1 == -play.score and place.2 == play.played_at))
+      @places.has(place) == ((old @places).has(place) or is_place_of(place, id, play))
     }
 
-    @places.add((local_board(id, play), -play.score, play.played_at))
-    @places.add((world_board(play), -play.score, play.played_at))
+    @places.add(place_on(local_board(id, play), play.score, play.played_at))
+    @places.add(place_on(world_board(play), play.score, play.played_at))
   }
+}
+
+// ## Places
+
+// An index has its lowest key first, so a score is negated to put the highest first.
+type NegatedScore = Int
+
+// A play's key in the index. This can't be a record, since the store only finds a range by a key's
+// first parts if the key is a tuple.
+type Place = (Board, NegatedScore, UnixTime)
+
+fn place_on(board: Board, score: Score, played_at: UnixTime) -> Place { (board, -score, played_at) }
+
+fn board_of(place: Place) -> Board {
+  (board, _, _) = place
+  board
+}
+
+spec fn score_of(place: Place) -> Int {
+  (_, negated_score, _) = place
+  -negated_score
+}
+
+spec fn is_place_of(place: Place, id: PlayId, play: Play) -> Bool {
+  (board, negated_score, played_at) = place
+  board.has(id, play) and negated_score == -play.score and played_at == play.played_at
 }
 
 // ## A board's ranges in the index
 
-type Place = (Board, Int, UnixTime)
 type Places = store.Iter<PlayId, Play, store.InMemory, store.ByIndex<Place>>
 
+// The next three only convert a key's first parts to a prefix, which any call of the store would do
+// by itself. They're here for their claims, which tell the proofs below what each prefix selects.
+
 fn board_prefix(board: Board) -> store.Prefix<Place> {
-  claim every place: Place { result.covers(place) == (place.0 == board) }
+  claim every place: Place { result.covers(place) == (board_of(place) == board) }
 
   board
 }
 
 fn score_prefix(board: Board, score: Score) -> store.Prefix<Place> {
   claim every place: Place {
-    if place.0 == board { comes_before(place, result) == (place.1 < -score) }
+    if board_of(place) == board { comes_before(place, result) == (score_of(place) > score) }
   } by {
     higher_scores_come_first(board, score, place)
   }
@@ -46,7 +72,9 @@ fn score_prefix(board: Board, score: Score) -> store.Prefix<Place> {
 
 fn place_prefix(place: Place) -> store.Prefix<Place> {
   claim every other: Place {
-    if other.0 == place.0 and other.1 < place.1 { comes_before(other, result) }
+    if board_of(other) == board_of(place) and score_of(other) > score_of(place) {
+      comes_before(other, result)
+    }
   } by {
     higher_places_come_first(place, other)
   }
@@ -57,11 +85,15 @@ fn place_prefix(place: Place) -> store.Prefix<Place> {
 spec fn comes_before(place: Place, prefix: store.Prefix<Place>) -> Bool { prefix.follows(place) }
 
 proof fn higher_scores_come_first(board: Board, score: Score, place: Place) {
-  claim if place.0 == board { comes_before(place, (board, -score)) == (place.1 < -score) }
+  claim if board_of(place) == board {
+    comes_before(place, (board, -score)) == (score_of(place) > score)
+  }
 }
 
 proof fn higher_places_come_first(place: Place, other: Place) {
-  claim if other.0 == place.0 and other.1 < place.1 { comes_before(other, place) }
+  claim if board_of(other) == board_of(place) and score_of(other) > score_of(place) {
+    comes_before(other, place)
+  }
 }
 
 fn places_on(plays: Plays, board: Board) -> Places {
@@ -94,7 +126,7 @@ pub spec fn plays_on(plays: Plays, board: Board) -> [(PlayId, Play)] {
 
 // The store's count of each range is the number of plays in it. Its documentation says so, but it
 // makes no claim about counting an index. So the claims on ranks have this as their condition, and
-// state.tests tests it.
+// places.tests tests it.
 pub spec fn store_counts_right(plays: Plays) -> Bool {
   opaque
   every board: Board {
@@ -180,7 +212,7 @@ pub fn plays_from(plays: Plays, board: Board, score: Score, limit: u8) -> List<(
 }
 
 // A walk along a board meets each play once. Like `store_counts_right`, this is documented by the
-// store but not claimed, so it's a condition here, and state.tests tests it.
+// store but not claimed, so it's a condition here, and places.tests tests it.
 pub spec fn store_repeats_none(plays: Plays) -> Bool {
   opaque
   every board: Board {
@@ -219,7 +251,7 @@ pub fn plays_at(plays: Plays, board: Board, skipped: Size, limit: u8) -> List<(P
 fn tied_plays_from(plays: Plays, place: Place, first: PlayId, limit: u8) -> List<(PlayId, Play)> {
   claim result.size <= limit
   claim every (id, play) in result {
-    plays.row(id) == play and place.0.has(id, play) and -play.score == place.1
+    plays.row(id) == play and board_of(place).has(id, play) and play.score == score_of(place)
   }
 
   plays.all_with_key(it => it.places, place).from(first).limit(limit).to_list()
@@ -228,18 +260,18 @@ fn tied_plays_from(plays: Plays, place: Place, first: PlayId, limit: u8) -> List
 fn plays_after(plays: Plays, place: Place, limit: u8) -> List<(PlayId, Play)> {
   claim result.size <= limit
   claim every (id, play) in result {
-    plays.row(id) == play and place.0.has(id, play) and -play.score >= place.1
+    plays.row(id) == play and board_of(place).has(id, play) and play.score <= score_of(place)
   }
 
   claim every j in 0..result.size {
     every i in 0..j { result[i].1.score >= result[j].1.score }
   }
 
-  places_on(plays, place.0).after(place_prefix(place)).limit(limit).to_list()
+  places_on(plays, board_of(place)).after(place_prefix(place)).limit(limit).to_list()
 }
 
 fn count_before(plays: Plays, place: Place) -> Size {
-  places_on(plays, place.0).before(place).count()
+  places_on(plays, board_of(place)).before(place).count()
 }
 
 fn place_at(plays: Plays, board: Board, skipped: Size) -> Place {
@@ -247,8 +279,8 @@ fn place_at(plays: Plays, board: Board, skipped: Size) -> Place {
 
   score = max_score
     - Int(highest(max_score, n => count_above(plays, board, max_score - Int(n)) <= skipped))
-  time = highest(u64(max_time), n => count_before(plays, (board, -score, Int(n))) <= skipped)
-  (board, -score, Int(time))
+  time = highest(u64(max_time), n => count_before(plays, place_on(board, score, Int(n))) <= skipped)
+  place_on(board, score, Int(time))
 }
 
 fn count_tied_before(plays: Plays, place: Place, id: PlayId) -> Size {
