@@ -6,13 +6,6 @@ import ./play { Initials, Play, PlayId, Rules, Score, UnixTime, Venue }
 import ./standing { PersonalBest, Rival, Rivals, Standing, Standings }
 import ./venues
 
-const page_version: u8 = 1
-
-table version_for(ranking: Ranking) -> u8 {
-  :plays   => 1
-  :players => 2
-}
-
 // A request is padded to be larger than any reply, so that the server is no use for flooding a
 // forged address.
 pub const request_size = 480
@@ -26,14 +19,40 @@ pub type Question = standing(Ranking, Play?) | page(Query?)
 // A request for a page has an id too, though it names no play.
 pub data Request { id: PlayId, question: Question }
 
-pub table Refusal | code: u8 {
-  number_taken    | 2
-  wrong_clock     | 3
-  invalid         | 4
-  try_later       | 5
+pub type Refusal = number_taken | wrong_clock | invalid | try_later
+pub type Answer = entered(Standings) | resent(Standings) | listed(Page) | refused(Refusal)
+
+// ## The protocol's numbers
+// The spec functions below write these out again, so that the proofs would catch a slip here.
+
+const page_version: u8 = 1
+
+table version_for(ranking: Ranking) -> u8 {
+  :plays   => 1
+  :players => 2
 }
 
-pub type Answer = entered(Standings) | resent(Standings) | listed(Page) | refused(Refusal)
+table scope_for(byte: u8) -> Scope? {
+  0    => :local
+  1    => :world
+  else => none
+}
+
+table ranking_for(byte: u8) -> Ranking? {
+  0    => :plays
+  1    => :players
+  else => none
+}
+
+table status_for(answer: Answer) -> u8 {
+  :entered(_)             => 0
+  :resent(_)              => 1
+  :refused(:number_taken) => 2
+  :refused(:wrong_clock)  => 3
+  :refused(:invalid)      => 4
+  :refused(:try_later)    => 5
+  :listed(_)              => 6
+}
 
 // ## Requests
 
@@ -154,8 +173,8 @@ fn read_query(edit fields: cursor.Cursor) -> Query? {
   Query {
     season: if year == 0 and quarter == 0 { none } else { some(try named_season(year, quarter)) },
     rules: read_rules(edit fields),
-    scope: try Scope.all.get(fields.u8()),
-    ranking: try Ranking.all.get(fields.u8()),
+    scope: try scope_for(fields.u8()),
+    ranking: try ranking_for(fields.u8()),
     first: try Position.of(fields.be64()),
     rows_wanted: try rows_wanted(fields.u8()),
   }
@@ -269,20 +288,11 @@ pub fn encode_reply(request: Request, now: UnixTime, answer: Answer) -> List<u8>
   out.put_be32(request.id.cabinet)
   out.put_be64(request.id.number)
   out.put_be64(u64(now))
+  out.push(status_for(answer))
   match answer {
-    :entered(standings) => {
-      out.push(0)
-      put_standings(edit out, standings)
-    }
-    :resent(standings) => {
-      out.push(1)
-      put_standings(edit out, standings)
-    }
-    :listed(shown) => {
-      out.push(6)
-      put_page(edit out, shown)
-    }
-    :refused(refusal) => out.push(refusal.code)
+    :entered(standings) | :resent(standings) => put_standings(edit out, standings)
+    :listed(shown) => put_page(edit out, shown)
+    :refused(_) => {}
   }
 
   out
