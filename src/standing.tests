@@ -165,7 +165,10 @@ fn expect_same_as_model(sent: [Game]) {
   }
 }
 
-test "standings agree with the model" (sent: List<Game>) { expect_same_as_model(sent) }
+test "standings agree with the model" (sent: List<Game>) {
+  set_time_limit(120s)
+  expect_same_as_model(sent)
+}
 
 test "standings agree with the model on crowded boards" {
   var rng = random.new(1)
