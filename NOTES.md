@@ -21,6 +21,5 @@ None.
 - If several statuses fit a request, it gets the first of 4, 1, 2, 3 and 5.
 - A cabinet's fast clock can put a play in the next season, if that has begun by the time the play arrives.
 - A saved play that's dated before 2020 stays on its boards, and its resends get status 1.
-- A venue may enter 10,000 new plays at once, and 10 a second after that. Any more are told to try later. Resends and plays that couldn't be saved don't count, except while they wait for the disk. A restart gives each venue its 10,000 again.
 - While plays can't be saved, the store logs its own lines for each write that the disk fails, beside the server's one line a minute.
 - Saving "works again", for rule 5, once README.md's rule for plays that can't be saved no longer turns the play away. Other venues' plays can delay that.

@@ -1,16 +1,22 @@
 # Arcade Score Standing
-A UDP server that answers a finished game with its local and worldwide rank, the nearest rivals and the points needed to pass them. It also keeps personal bests, and lists high-score tables.
+An arcade cabinet has a few seconds after a game to show the player how they did. It sends this server one UDP datagram, and gets back the game's local and worldwide rank, the nearest rivals and the points needed to pass them. The server also keeps personal bests, and lists high-score tables.
 
-A play goes on two boards, its venue's and the world's. There's a pair for each season (a quarter of the year, in UTC), game, difficulty and number of continues. A rank is one more than the number of higher scores on the board, so equal scores share one. A board's order is highest score, earliest time, and then lowest venue, cabinet and play number.
+A finished game is called a *play*, and an arcade is a *venue*. Each venue has a secret key, with which its cabinets sign their requests.
 
-Beside every board of plays is a board of players, which has just each player's best: their first play in that order, whenever it arrived. A player is one set of initials, byte for byte, at one venue, on any cabinet. So people who share their initials and a venue count as one player, and someone who plays at two venues counts as two.
+Every play goes on two *boards*, its venue's and the world's, so one player may hold several places on each. There's a pair of boards for each season, game, difficulty and number of continues. A *season* is a quarter of the year in UTC, and a play belongs to the one in which its cabinet says that the game ended. A rank is one more than the number of higher scores on the board, so equal scores share one. A board's order is highest score, earliest time, and then lowest venue, cabinet and play number.
+
+Beside every board of plays is a board of players, which has just each player's *best*: their first play in that order, whenever it arrived. A player is one set of initials, byte for byte, at one venue, on any cabinet. So people who share their initials and a venue count as one player, and someone who plays at two venues counts as two.
 
 ## Running it
-Build it with `stet release`. Then give a venue a key, start the server, and play a few games on the demo cabinet:
+You need Stet for the server, and Python 3 for the demo cabinet. From the project's folder, build the server, give venue 1 a key and start it:
 
+    stet release
     key=$(python3 -c 'import secrets; print(secrets.token_hex(32))')
     echo "1 $key" > venues.txt
     out/main --listen 127.0.0.1:9000 --venues venues.txt --data data &
+
+Then play three games on the demo cabinet:
+
     demo/cabinet.py --key $key BOB 52000
     demo/cabinet.py --key $key CY 31000
     demo/cabinet.py --key $key ANN 48500
@@ -23,37 +29,72 @@ The last one prints the season, and then this for the venue and again for the wo
          3  CY        31,000
       3,500 more would reach rank 1
 
-With `--player`, it shows where the player's best stands among the other players'. With `--table`, it lists ten rows of a board, or 1 to 20 with `--rows`, and enters nothing:
+With `--player`, the demo shows where the player's best stands among the other players'. This game is worse than ANN's first, so it prints "Personal best: 48,500" and the same ranks:
 
     demo/cabinet.py --key $key --player ANN 20000
+
+With `--table`, it enters nothing, and lists ten rows of a board, or 1 to 20 with `--rows`. The first of these lists the venue's three players. The second lists the world's plays from the third on, which are CY's 31,000 and ANN's 20,000:
+
     demo/cabinet.py --key $key --table players --rows 5
-    demo/cabinet.py --key $key --table plays --world --season 2026 4 --position 11
+    demo/cabinet.py --key $key --table plays --world --position 3
 
-The demo refuses initials that are over three characters or aren't printable ASCII, and a number that doesn't fit its field's bytes. It then says what's wrong, sends nothing and exits with code 2. A number that fits is left for the server to judge.
+SIGTERM stops the server cleanly:
 
-Each line of the venues file has a venue's number and a key of 64 hex digits, and `#` begins a comment. Keep it secret. If two venues have one key, in either case of hex digits, the server names both lines and exits with code 2. To add a venue or replace a key, edit it and restart the server. SIGTERM stops the server cleanly.
+    kill $!
 
-Plays are saved in the data folder before they're answered, and are also all kept in memory. With 2 million by 100,000 players on one worldwide board, the server took about 6,000 new plays a second in 210 MB, and restarted in 4 seconds. Nothing removes old seasons or a cheat's scores, and one venue at its limit adds about 100 MB a day, or 200 MB if every play is by a new player. A day's 864,000 plays with random rules, seasons, scores and numbers, as a hacked cabinet could send, took about 400 MB.
+`demo/cabinet.py --help` lists the demo's other options, such as `--season` for an earlier season's table. It refuses initials that are over three characters or aren't printable ASCII, and a number that doesn't fit its field's bytes. It then says what's wrong, sends nothing and exits with code 2. A number that fits is left for the server to judge. If the server refuses a request or doesn't answer, the demo says so and exits with code 1.
 
-A board of 500,000 plays, of which 100,000 had one score and time and 10,000 were one player's, took 75 MB. Its first page, its last and that player's standing were each answered in under 0.2 ms, and a page deep in the tie in 0.3 ms.
+## How much a venue may send
+A cabinet sends its request again until it's answered, and a copy of a saved play is called a *resend*. Every reply has a status, such as 0 for a play that has just been entered, or 5 for "try later". [The protocol](#the-protocol) lists them all. The server keeps two separate counts for each venue, and a restart gives both back in full.
 
-The first start on data from before there were boards of players finds and saves the bests, before it listens. That added about 3 seconds for those 500,000 plays, and needs room on the disk and about 120 bytes of memory for each best. Without that room, the server says so and exits with code 1. Nothing is lost, and the next start carries on from there. Earlier builds can't open the data afterward, so copy it first if you may want to go back.
+**The limit on new plays** stops a broken or hacked cabinet from quickly filling the server. A venue may enter 10,000 new plays at once, and 10 a second after that. Any more get status 5. Resends and tables don't count, and a play that couldn't be saved only counts while it waits for the disk.
 
-The server's memory limit is `STET_MEMORY`, as in `STET_MEMORY=2G`, or else its container's or machine's. Once the plays fill 75% of that, every venue's new plays get status 5, try later, and the log says that memory is full. No saved play is lost, and resends still get their standings. Each status 5 spends from its venue's allowance (below), so cabinets that keep trying may get no reply. To take new plays again, restart the server with more memory.
+**The allowance** limits what someone can get by capturing a request and replaying it, which takes no key. A venue gets 10,000 replies with any status but 0 at once, and 100 a second after that. Each resend, refusal, table and status 5 spends one, and only a request that's signed with the venue's key can do so. Once the allowance is spent, such a request gets no reply, and its cabinet sends it again as usual. New plays are still entered, and get their status 0.
+
+## Looking after a server
+### Venues and keys
+Each line of the venues file has a venue's number and a key of 64 hex digits, and `#` begins a comment. Keep the file secret. If two venues have one key, in either case of hex digits, the server names both lines and doesn't start. To add or remove a venue, or to replace a key, edit the file and restart the server.
+
+### Exit codes
+The server exits with code 2 for a bad setting or venues file, 3 if another server is using its data, 4 if the data is damaged, and 1 for another failure, such as a port that's in use.
+
+### Data and memory
+Plays are saved in the data folder before they're answered. They're kept for good, and are also all held in memory.
+
+The server's memory limit is `STET_MEMORY`, as in `STET_MEMORY=2G`, or else its container's or machine's. Once the plays fill 75% of that, every venue's new plays get status 5, and the log says that memory is full. No saved play is lost, and resends still get their standings. Each status 5 spends from its venue's allowance, so cabinets that keep trying may get no reply. To take new plays again, restart the server with more memory.
 
 ### While plays can't be saved
-A new play is told to try later without being tried, with status 5 or, if its venue's allowance is spent, no reply:
-- while a copy of it is waiting for the disk. A copy differs in nothing but its time and version.
-- while 768 other plays are waiting for the disk.
-- for half a second after the save of any venue's play has failed, whether for the disk or for memory. Being turned away isn't a failed save.
+The server turns a new play away without trying to save it in three cases:
+- A copy of that play is waiting for the disk. A copy differs in nothing but its time and the request's version.
+- There are already 768 plays, from any venues, waiting for the disk.
+- The save of any venue's play has failed in the last half second, whether for the disk or for memory. Being turned away isn't a failed save.
 
-Any other new play is tried, unless its venue is over its limit on new plays. One that's waiting is answered when the disk is done, however long that takes. Plays are saved on a second core, so a disk that hangs holds up nothing else.
+Such a play gets status 5, or no reply if its venue's allowance is spent. Any other new play is tried, unless its venue is over its limit on new plays. Once a play's save has begun, it's answered when the disk is done, however long that takes. A save can also fail after waiting 5 seconds to begin, as when the data is being rewritten on a slow disk. The server logs why saves are failing once a minute.
 
-So other venues still get their tables and resends. With memory full or every write failing, one got them all while unsaved plays were replayed 100,000 times a second: one play, 500 in turn, or one from each of 299 venues. A venue whose own cabinets are told to try later over 100 times a second will spend its allowance, and then miss its own tables too.
+Plays are saved on a second core, so a disk that hangs holds up nothing else, and other venues still get their tables and resends.
+
+### Upgrading
+The first start on data from before there were boards of players finds and saves the bests, before it listens. That needs room on the disk, and about 120 bytes of memory for each best. Without that room, the server says so and exits with code 1. Nothing is lost, and the next start carries on from there. Builds from before boards of players can't open the data afterward, so copy it first if you may want to go back.
+
+## Known limits
+- Nothing removes old seasons or a cheat's scores, so memory fills in the end. [Measurements](#measurements) says how fast.
+- A cabinet's slow clock that reads 2020 or later can't be told from a late play. Its plays are entered in the season that it shows, and stay there.
+- A venue whose own cabinets are told to try later over 100 times a second will spend its allowance, and then miss its own tables too.
+- Someone who replays a venue's request can delay that venue's resends, refusals and tables for as long as they keep it up.
+
+**Replays can crowd out other venues too,** new plays included. The owner accepts that, and the allowance keeps its size. These were measured at 100,000 datagrams a second in all:
+- **One venue's requests** do so until its allowance is spent, which took under a second with a play and 2 seconds with a page deep in a tie. After that, other venues were answered as under the same number of wrongly signed datagrams, in about a millisecond.
+- **Many venues' requests** do so for as long as they're replayed, since each venue's allowance adds 10,000 replies, and 100 more a second. With one table request from each of 100 venues, another venue got about a quarter of its new plays answered for a minute, and about five in six after that. Slower pages or more venues make it worse: with a page deep in a tie of 100,000, it got about one in ten, and still did after two minutes.
+
+## Measurements
+- With 2 million plays by 100,000 players on one worldwide board, the server took about 6,000 new plays a second in 210 MB, and restarted in 4 seconds.
+- One venue at its limit on new plays adds about 100 MB a day, or 200 MB if every play is by a new player. A day's 864,000 plays with random rules, seasons, scores and numbers, as a hacked cabinet could send, took about 400 MB.
+- A board of 500,000 plays, of which 100,000 had one score and time and 10,000 were one player's, took 75 MB. Its first page, its last and that player's standing were each answered in under 0.2 ms, and a page deep in the tie in 0.3 ms. Finding its bests in an upgrade added about 3 seconds to the start.
+- With memory full or every write failing, a venue got all its tables and resends while others' unsaved plays were replayed 100,000 times a second. That held for one play, for 500 in turn, and for one from each of 299 venues.
 
 ## What's proved
-The rules below share three gaps:
-- **The library's store is trusted** to work as it says, and so is its mailbox, which takes a play to the core that saves it and brings back the verdict. That the mailbox is hooked up to the proved code there is only tested. For a rank or a board's size, it's proved to be asked to count just the right plays. That it counts and lists each of them once is only tested.
+`stet prove --thorough` proves the rules below for every input, except where they say that a part is only tested. They share three gaps:
+- **Stet's store, which keeps the plays on disk, is trusted** to work as it says. So is its mailbox, which takes a play to the core that saves it and brings back the verdict. That the mailbox is hooked up to the proved code there is only tested. For a rank or a board's size, it's proved to be asked to count just the right plays. That it counts and lists each of them once is only tested.
 - **The clock is only tested.** The rules hold for whatever time the code takes to be now, and no proof says that this is the server's real time.
 - They're about requests that run to their end. One that panics gets no reply.
 
@@ -86,7 +127,7 @@ The rules below share three gaps:
 - Each play that gets status 0 counts once against its venue's limit on new plays, and no other stays counted.
 
 **Datagrams**
-- A datagram that's been received is only answered or entered if it has a request's layout below, padding included, and is signed with its own venue's key. Every such request is answered, unless its venue's allowance for replies (below) is spent. Receiving it, and reading the keys from the venues file, are only tested.
+- A datagram that's been received is only answered or entered if it has a request's layout below, padding included, and is signed with its own venue's key. Every such request is answered, unless its venue's allowance is spent. Receiving it, and reading the keys from the venues file, are only tested.
 - The server never runs with two venues that have one key. That a file with such a pair is reported by its line numbers, and that any other good file is accepted, are only tested.
 - Each reply with any status but 0 spends one from its own venue's allowance, before any standing or page is worked out. Only a request that the venue signed spends from it. A spent allowance never stops a play from being entered, or holds back a status 0.
 - A request's fields are read just as they were sent, and status 4 is given exactly when one is out of range. That the ranges for a score, initials, a time and a position are the ones below is only tested.
@@ -98,14 +139,16 @@ The rules below share three gaps:
 - The search for a milestone's points first checks that the board's top score reaches it.
 
 ## What's only tested
+`stet test --thorough --scripts` runs these tests, apart from the two in slow/.
 - Ranks, rivals and the choice of milestone are compared with a plain list of plays, on generated games and on boards full of ties. So are players' bests and standings, and every table from every position, in pages of ten and of other lengths. test/run.py checks them again on the built server, with 30,000 plays, after killing it.
-- On a simulated network and disk: the whole server against a plain list, copies of a play that race each other, and that an answered play survives crashes, power failures and a full disk. Plays that differ in any one bit of their rules or numbers are still told apart after a restart.
-- That data from an earlier build, with a play dated 1970, still opens and keeps that play. That data without bests opens, and that finding them carries on after a start that was cut short or a full disk.
-- That tables and resends are answered while the disk is full, or a sync is stalled with 2,000 plays being resent, and that a play is entered once saving works again. test/stall.py makes the built server's writes and syncs hang, and is skipped if it can't use strace.
-- Two scripts take too long for `stet test --scripts`, so run them after `stet build`. slow/floods.py replays plays that can't be saved, and slow/long_stall.py stalls a sync for 100 seconds.
-- That the demo cabinet sends just what it's given, or refuses it (test/demo.py).
-- The sizes of a venue's limit on new plays and of its allowance for replies, that venues' allowances are counted apart, and that a restart gives them back.
-- That no key is written to the log, and that a failure to save is logged once a minute.
+- The whole server is compared with a plain list on a simulated network and disk. There, copies of a play race each other, and an answered play survives crashes, power failures and a full disk. Plays that differ in any one bit of their rules or numbers are still told apart after a restart.
+- Data from an earlier build, with a play dated 1970, still opens and keeps that play. Data without bests opens too, and finding them carries on after a full disk or a start that was cut short.
+- Tables and resends are answered while the disk is full, or a sync is stalled with 2,000 plays being resent. A save fails if it can't begin in 5 seconds, and a play is entered once saving works again. test/stall.py makes the built server's writes and syncs hang, and is skipped if it can't use strace.
+- A venue's limit on new plays and its allowance have the sizes above. Venues' allowances are counted apart, and a restart gives them back.
+- Saved plays outlast the removal of their venue, or a change of its key. No key is written to the log, and a failure to save is logged once a minute.
+- A server that can't start because of its venues file, or because its data or its port is in use, exits with the right code (test/startup.py).
+- The demo cabinet sends just what it's given or refuses it, and prints the right tables, bests and failures (test/demo.py).
+- Two scripts take minutes, so run them by hand after `stet build`. slow/floods.py replays plays that can't be saved, and slow/long_stall.py stalls a sync for 100 seconds.
 
 ## The protocol
 A cabinet sends one datagram for a play or a table, and sends it again until it gets an answer. Numbers are unsigned and big-endian, and times are seconds since 1970. A signature is the HMAC-SHA-256 of all the bytes before it, under the venue's key.
@@ -152,14 +195,6 @@ In version 2, the standings are the best's, on the boards of players, and points
 | 5 | Try later. It may or may not have been entered | Sends it again |
 
 A cabinet must never use a play number twice, even after a reset. If it does, and the new play has the same rules, score and initials, that's taken for a resend: it gets status 1 and the first play's standing, in the first play's season, and is never entered. Otherwise it gets status 2. A reply names only the number, so a late reply to the first play could also be taken for the new one's.
-
-A slow clock that reads 2020 or later can't be told from a late play. Its plays are entered in the season that it shows, and stay there.
-
-Each venue has an allowance for replies with any status but 0: 10,000 at once, and 100 a second after that. Once it's spent, a request that would get such a reply gets none, and its cabinet sends it again as usual. New plays are still entered, and get their status 0.
-
-So someone who captures a request and replays it, which takes no key, can delay that one venue's resends, refusals and tables for as long as they keep it up. **Replays can crowd out other venues too,** new plays included. These were measured at 100,000 datagrams a second in all:
-- **One venue's requests** do so until its allowance is spent, which took under a second with a play and 2 seconds with a page deep in a tie. After that, other venues were answered as under the same number of wrongly signed datagrams, in about a millisecond.
-- **Many venues' requests** do so for as long as they're replayed, since each venue's allowance adds 10,000 replies, and 100 more a second. With one table request from each of 100 venues, another venue got about a quarter of its new plays answered for a minute, and about five in six after that. Slower pages or more venues make it worse: with a page deep in a tie of 100,000, it got about one in ten, and still did after two minutes.
 
 ### Standing
 | Bytes | Field |
