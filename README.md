@@ -77,8 +77,14 @@ Plays are saved on a second core, so a disk that hangs holds up nothing else, an
 The first start on data from before there were boards of players finds and saves the bests, before it listens. That needs room on the disk, and about 120 bytes of memory for each best. Without that room, the server says so and exits with code 1. Nothing is lost, and the next start carries on from there. Builds from before boards of players can't open the data afterward, so copy it first if you may want to go back.
 
 ## Known limits
+- No cryptographer has read the SHA-256 that signatures rest on.
+- The highest score allowed can't be passed. Removing a venue leaves its scores.
 - Nothing removes old seasons or a cheat's scores, so memory fills in the end. [Measurements](#measurements) says how fast.
+- With a memory limit of about 20 MB or less, new plays near it may get no reply in place of status 5.
+- Stop the server before swapping its data folder, or a few answered plays may go only to the old one.
+- The server's own clock must be right, or a cabinet that corrects itself by it can put a play in the wrong season for good.
 - A cabinet's slow clock that reads 2020 or later can't be told from a late play. Its plays are entered in the season that it shows, and stay there.
+- A table reply doesn't name its board or position, so each different table request should have a new number. A board that changes between pages can repeat a row, and leave out a new one.
 - A venue whose own cabinets are told to try later over 100 times a second will spend its allowance, and then miss its own tables too.
 - Someone who replays a venue's request can delay that venue's resends, refusals and tables for as long as they keep it up.
 
@@ -214,7 +220,7 @@ A rival is its initials (3), score (8), rank (8) and the points needed to pass i
 | 5 | `LIST`, and the version, 1 |
 | 4 | venue, from 1 |
 | 4 | cabinet |
-| 8 | any number, which is only echoed |
+| 8 | a number, which is only echoed, and should be new for each different request |
 | 3 | the season's year (2) and quarter (1), or both 0 for the server's current season |
 | 4 | game |
 | 4 | difficulty settings |
